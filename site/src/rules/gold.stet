@@ -1,0 +1,68 @@
+// A lily's energy, as gold tiles. Each tile keeps its number from dusk to full time, so that the
+// picture can follow it from pile to pile.
+
+pub const tiles_per_lily = 60
+
+// A lily starts with everything in its store. Each guest has a belly, and the other piles are where
+// energy ends up.
+pub type Pile = store | belly(seat: Int) | burned | shivered | flown | spare
+
+// Slot 0 is the bottom of a pile.
+pub data Place { pile: Pile, slot: Int }
+
+pub type Gold { pub readonly places: List<Place> }
+  // No tile is ever made or lost.
+  claim @places.size == tiles_per_lily
+  // No tile hides behind another.
+  claim every a in 0..@places.size {
+    every b in 0..@places.size { a == b or @places[a] != @places[b] }
+  }
+  // No tile floats above its pile.
+  claim every place in @places { 0 <= place.slot < height(@places, place.pile) }
+
+fn height(places: [Place], pile: Pile) -> Int { places.count(place => place.pile == pile) }
+
+pub fn Gold.new() -> Gold {
+  claim every place in result.places { place.pile == :store }
+
+  Gold { places: List.filled_by(tiles_per_lily, slot => Place { pile: :store, slot }) }
+}
+
+pub fn Gold.count(self, pile: Pile) -> Int { height(@places, pile) }
+
+// Counts the tiles in all of the guests' bellies.
+pub fn Gold.eaten(self) -> Int { @places.count(place => place.pile is :belly(_)) }
+
+// Moves the top tile of one pile to the top of another, if there is such a tile.
+fn Gold.move_one(edit self, from: Pile, to: Pile) {
+  require from != to
+  claim only_moved(old @places, @places, from, to)
+
+  top = Place { pile: from, slot: @count(from) - 1 }
+  tile = @places.find(top) else return
+  @places[tile] = Place { pile: to, slot: @count(to) }
+}
+
+// Moves `amount` tiles, or as many as the pile has.
+pub fn Gold.move(edit self, amount: Int, from: Pile, to: Pile) {
+  require from != to
+  claim only_moved(old @places, @places, from, to)
+
+  for _ in 0..amount { @move_one(from, to) }
+}
+
+spec fn only_moved(before: [Place], after: [Place], from: Pile, to: Pile) -> Bool {
+  before.size == after.size and every tile in 0..before.size {
+    after[tile] == before[tile] or (before[tile].pile == from and after[tile].pile == to)
+  }
+}
+
+pub proof fn every_tile_is_counted_once(gold: Gold) {
+  claim gold.count(:store)
+      + gold.eaten()
+      + gold.count(:burned)
+      + gold.count(:shivered)
+      + gold.count(:flown)
+      + gold.count(:spare)
+    == 60
+}

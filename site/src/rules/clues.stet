@@ -1,0 +1,36 @@
+// The pond data that the commentators have to go on while the flowers are shut. Each reading comes
+// from what's really inside, and most have some error added, which is the same at every visit.
+import random
+import ./beat { Beat }
+import ./game { Game }
+import ./pond { Team }
+
+pub table Clue | beat: Beat   | title: Str    | unit: Str {
+  waterline    | :midnight    | "Sag"         | " mm"
+  hydrophone   | :small_hours | "Rustles"     | "/min"
+  thermometer  | :chill       | "Inside"      | "°C"
+  chewing      | :noon        | "Chews"       | "/min"
+  heron        | :siesta      | "Heron stare" | " s"
+}
+
+pub fn Clue.reading(self, game: Game, team: Team) -> Int {
+  lily = game.lily(team, @beat)
+  var noise = random.new(Int(game.pick.pond) * 100 + Int(team) * 10 + Int(self))
+  match self {
+    :waterline => 2 * lily.guests.size + noise.below(7)
+    :hydrophone => 6 * lily.guests.size + noise.below(30)
+    :thermometer => game.pick.pond.degrees_inside(lily.heat)
+    :chewing => tiles_served(game, team, @beat) * (8 + noise.below(5))
+    :heron => lily.guests.size + 2 + noise.below(20)
+  }
+}
+
+fn tiles_served(game: Game, team: Team, meal: Beat) -> Int {
+  game.lily(team, meal.previous()).gold.count(:store) - game.lily(team, meal).gold.count(:store)
+}
+
+// Clues stop mattering once the count is revealed.
+pub fn latest_clue(beat: Beat) -> Clue? {
+  if not beat.hides_catches() { return none }
+  Clue.all.last_where(clue => not beat.is_before(clue.beat))
+}

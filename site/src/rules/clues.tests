@@ -1,0 +1,27 @@
+import ./game { Pick }
+import ./picks { every_pick }
+
+test "a clue isn't known before its hour, or after the count" {
+  expect latest_clue(:supper) is none and latest_clue(:reopening) is none
+  expect latest_clue(:midnight) == :waterline and latest_clue(:dawn) == :thermometer
+}
+
+test "the readings follow what's inside" {
+  played = Game(Pick { pond: :mirror, team: :real, heat: 5 })
+
+  // Dynamo has 17 guests at heat 10, and Padfield 6 at heat 2.
+  expect 34 <= Clue.waterline.reading(played, :dynamo) <= 40
+  expect 36 <= Clue.hydrophone.reading(played, :padfield) <= 65
+  expect Clue.thermometer.reading(played, :padfield) == 25
+}
+
+test "silence at noon always means an empty larder, unless the player drew nobody at all" {
+  for pick in every_pick() {
+    played = Game(pick)
+    for team in Team.all {
+      is_empty = played.lily(team, :dawn).gold.count(:store) == 0
+      is_deserted = team == pick.team and played.lily(team, :dawn).guests.is_empty()
+      expect (Clue.chewing.reading(played, team) == 0) == (is_empty or is_deserted)
+    }
+  }
+}

@@ -1,0 +1,47 @@
+// The league table, as far as the audience can know it.
+import ./beat { Beat }
+import ./game { Game }
+import ./pond { Team }
+
+pub type Catch = exactly(Int) | at_least(Int)
+
+// Teams that are level share a rank, and nobody has one while the catches are hidden.
+pub data Standing { team: Team, rank: Int?, guests: Catch, ditched: Int, points: Int }
+
+// The table goes by the last full count of guests, until the last flight brings points.
+pub fn merit(game: Game, team: Team, beat: Beat) -> Int {
+  if beat.hides_catches() { return game.lily(team, :third_wave).guests.size }
+  lily = game.lily(team, beat)
+  if beat.is_before(:near_leg) { lily.guests.size } else { lily.points() }
+}
+
+pub fn standing(game: Game, team: Team, beat: Beat) -> Standing {
+  claim result.team == team and result.points == game.lily(team, beat).points()
+  claim if result.guests is :exactly(count) { count == game.lily(team, beat).guests.size }
+  claim (result.guests is :at_least(_)) == (team != game.pick.team and beat.hides_catches())
+
+  lily = game.lily(team, beat)
+  own_merit = merit(game, team, beat)
+  ahead = Team.all.count(other => merit(game, other, beat) > own_merit)
+  is_hidden = beat.hides_catches() and team != game.pick.team
+  Standing {
+    team,
+    rank: if beat.hides_catches() { none } else { ahead + 1 },
+    guests: if is_hidden { :at_least(own_merit) } else { :exactly(lily.guests.size) },
+    ditched: lily.ditched(),
+    points: lily.points(),
+  }
+}
+
+pub fn running_order(game: Game, beat: Beat) -> List<Team> {
+  claim is_permutation(result, Team.all)
+  claim every at in 1..result.size {
+    merit(game, result[at - 1], beat) >= merit(game, result[at], beat)
+  }
+
+  Team.all.sorted_by(team => -merit(game, team, beat))
+}
+
+pub fn standings_at(game: Game, beat: Beat) -> List<Standing> {
+  running_order(game, beat).map(team => standing(game, team, beat))
+}

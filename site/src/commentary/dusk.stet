@@ -1,0 +1,57 @@
+// The first evening, when everything is still in plain sight.
+import ../rules/beat { Beat }
+import ../rules/game { Game }
+import ../rules/gold { tiles_per_lily }
+import ../rules/pond { Team }
+import ./call { Call, beetles, leaders, names, tiles }
+
+pub fn welcome(game: Game) -> Call {
+  Call {
+    headline: "Welcome to {game.pick.pond.title}",
+    jacana: "Five buds on the water, and {beetles(game.pick.pond.swarm)} waking up in the forest!",
+    caiman: "Each halo is {tiles(tiles_per_lily)} of energy. Nobody gets any more.",
+  }
+}
+
+pub fn team_sheets(game: Game) -> Call {
+  hottest = leaders(Team.all, team => game.pick.heat_of(team))
+  Call {
+    headline: "The team sheets are in",
+    jacana: "{names(hottest.teams)} will burn hottest tonight, at heat {hottest.figure}!",
+    caiman: "You're backing {game.pick.team.short_title} at heat {game.pick.heat}. What they burn, they can't serve.",
+  }
+}
+
+pub fn opening(game: Game) -> Call {
+  (team, heat) = (game.pick.team, game.pick.heat)
+  Call {
+    headline: "White petals, and we're under way",
+    jacana: "{team.title} unfurl, and " + match heat {
+      0 => "they're stone cold! They won't burn a single tile!"
+      1..=3 => "that's a whisper of pineapple, at {tiles(heat)} a wave."
+      4..=7 => "smell that pineapple! That's {tiles(heat)} a wave!"
+      else => "my eyes are watering! That's {tiles(heat)} a wave!"
+    },
+    caiman: "Warmth lifts the scent, and the scent brings the beetles.",
+    focus: team,
+  }
+}
+
+pub fn wave(game: Game, beat: Beat, headline: Str) -> Call {
+  best = leaders(Team.all, team => game.lily(team, beat).guests.size)
+  own = game.lily(game.pick.team, beat)
+  Call {
+    headline,
+    jacana: "In they come from the left bank, and {names(best.teams)} lead on {beetles(best.figure)}!",
+    caiman: "Your lily has {beetles(own.guests.size)} to show for {tiles(own.gold.count(:burned))}.",
+  }
+}
+
+pub fn rush(game: Game) -> Call {
+  counted = Team.all.sum(team => game.lily(team, :third_wave).guests.size)
+  Call {
+    headline: "Here comes the rush!",
+    jacana: "{beetles(game.pick.pond.swarm - counted)} at once, out of the right bank! I've lost count!",
+    caiman: "I only watched yours. That makes {game.lily(game.pick.team, :rush).guests.size}.",
+  }
+}

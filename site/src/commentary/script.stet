@@ -1,0 +1,42 @@
+// What's said at each beat. Every figure and name in it is read from the game.
+import ../rules/beat { Beat }
+import ../rules/game { Game }
+import ./call { Call }
+import ./dusk
+import ./flight
+import ./lock_in
+
+pub fn call_at(game: Game, beat: Beat) -> Call {
+  match beat {
+    :afternoon => dusk.welcome(game)
+    :sunset => dusk.team_sheets(game)
+    :opening => dusk.opening(game)
+    :first_wave => dusk.wave(game, beat, "The first wave")
+    :second_wave => dusk.wave(game, beat, "The second wave")
+    :third_wave => dusk.wave(game, beat, "The third wave")
+    :rush => dusk.rush(game)
+    :lock => lock_in.lock(game)
+    :supper => lock_in.supper(game)
+    :midnight => lock_in.waterline(game)
+    :small_hours => lock_in.hydrophone(game)
+    :chill => lock_in.thermometer(game)
+    :dawn => lock_in.breakfast(game)
+    :noon => lock_in.chewing(game)
+    :siesta => lock_in.heron(game)
+    :pollen => lock_in.pollen(game)
+    :reopening => flight.count(game)
+    :take_off => flight.take_off(game)
+    :near_leg => flight.leg(game, beat, "At the near flower")
+    :middle_leg => flight.leg(game, beat, "At the middle flower")
+    :far_leg => flight.leg(game, beat, "At the far flower")
+    :full_time => flight.full_time(game)
+  }
+}
+
+pub type Mood = calm | tense | frantic
+
+pub table mood_at(beat: Beat) -> Mood {
+  :small_hours or :chill or :dawn => :tense
+  :noon or :siesta or :pollen     => :frantic
+  else                            => :calm
+}

@@ -1,0 +1,24 @@
+// Where things are in the picture.
+import ../rules/pond { Team }
+import ./geometry { Point, point }
+
+pub const width = 1200.0
+pub const picture_height = 660.0
+pub const horizon = 196.0
+
+const berths = [
+  point(138.0, 452.0), point(356.0, 556.0), point(600.0, 582.0), point(844.0, 556.0),
+  point(1062.0, 452.0),
+]
+
+// The foot of a team's flower.
+pub fn berth(team: Team) -> Point { berths[Int(team)] }
+
+pub data FreshFlower { foot: Point, scale: F64 }
+
+// There's one for each leg of the last flight, each further off than the one before.
+pub const fresh_flowers = [
+  FreshFlower { foot: point(600.0, 362.0), scale: 0.66 },
+  FreshFlower { foot: point(340.0, 284.0), scale: 0.56 },
+  FreshFlower { foot: point(850.0, 252.0), scale: 0.48 },
+]

@@ -1,13 +1,29 @@
-import ./scene/backdrop { Backdrop }
-import ./scene/layout
-import ./scene/light { light_at }
+// The Overnight Lily League. The stage stays put while the story scrolls past it.
+import site
+import ./league
+import ./panels/feed { Feed }
+import ./panels/transport { Transport }
+import ./scene/stage { Stage }
+import ./scrolling
+
+// The mosaic is far smaller as code than as markup, so the browser draws it.
+const config = site.Config { base: "./", render: :in_browser }
 
 view Page() {
-  <svg
-    viewBox="0 0 {layout.width} {layout.picture_height}"
-    role="img"
-    aria-label="A mosaic of a pond"
-  >
-    <Backdrop light={light_at(:sunset)} hour={18.0}/>
-  </svg>
+  <main class="league dark">
+    <div class="stage">
+      <div class="screen">
+        <Transport/>
+        <Stage now={scrolling.now}/>
+      </div>
+    </div>
+    <div class="story">
+      <section class="chapter-page"><h1>"The Overnight Lily League"</h1></section>
+      <div id="track">
+        <section id="booth" aria-label="Live coverage">
+          <Feed game={league.played} latest={scrolling.reported}/>
+        </section>
+      </div>
+    </div>
+  </main>
 }

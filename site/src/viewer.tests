@@ -1,0 +1,15 @@
+// Steps that the page tests share.
+import test_tabs { BrowserTab, css, wait }
+import ./rules/beat { Beat }
+
+pub fn skip_to(tab: BrowserTab, moment: Beat) {
+  tab.type("Time", "{Int(moment)}")
+  wait(100ms)
+}
+
+pub fn turn_wheel(tab: BrowserTab, pixels: F64) {
+  tab.scroll_by(css(".mosaic"), 0.0, pixels)
+  wait(100ms)
+}
+
+pub fn words(tab: BrowserTab, selector: Str) -> Text { tab.texts(css(selector)).join(" | ") }

@@ -4,7 +4,11 @@
 
 :root, .league {
   --font-heading: "Iowan Old Style", "Palatino Linotype", Palatino, Georgia, "Liberation Serif", serif;
+  --font-size: 0.95rem;
   --radius: 4px;
+  --secondary: #232a50;
+  --accent: #313a6a;
+  --muted: #141a35;
   --background: #0b0f22;
   --card: #141a35;
   --border: #2a3156;
@@ -22,6 +26,8 @@
 
 /* The scroll position is the clock, so the browser mustn't adjust it when the words change. */
 html { overflow-anchor: none; scroll-behavior: auto; }
+
+h1, h2, h3 { font-family: var(--font-heading); }
 
 .league {
   display: grid;

@@ -14,7 +14,7 @@ view Page() {
     <div class="stage">
       <div class="screen">
         <Transport/>
-        <Stage now={scrolling.now}/>
+        <Stage game={league.played} now={scrolling.now}/>
       </div>
     </div>
     <div class="story">

@@ -5,7 +5,7 @@
   mask-image: linear-gradient(to top, transparent, black 1.5rem);
 }
 
-article { padding-block: 0.9rem; border-top: 1px solid var(--border); opacity: 0.5; }
+article { padding-block: 0.9rem; border-top: 1px solid var(--border); opacity: 0.62; }
 article.latest { border-top: 0; opacity: 1; animation: arrive 0.35s ease-out; }
 h3, p { display: grid; grid-template-columns: 3.8rem 1fr; align-items: baseline; margin: 0; }
 h3 { font-size: 1.35rem; line-height: 1.15; }

@@ -22,3 +22,6 @@ pub const fresh_flowers = [
   FreshFlower { foot: point(340.0, 284.0), scale: 0.56 },
   FreshFlower { foot: point(850.0, 252.0), scale: 0.48 },
 ]
+
+// Where the guests sit, from the foot of a full-sized flower.
+pub const chamber = point(0.0, -42.0)

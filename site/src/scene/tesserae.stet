@@ -1,8 +1,9 @@
 import ./light { Color, Ramp }
 import ./mosaic { Mosaic }
 
-pub view Tesserae(mosaic: Mosaic, colors: Ramp) {
-  <Fill outline={mosaic.grout} color={colors.dark * 0.55}/>
+// `grout` is how light the grout is, beside the darkest tessera.
+pub view Tesserae(mosaic: Mosaic, colors: Ramp, grout: F64 = 0.55) {
+  <Fill outline={mosaic.grout} color={colors.dark * grout}/>
   for shade, outline in mosaic.shades key shade {
     <Fill outline={outline} color={colors.at(F64(shade) / F64(mosaic.shades.size - 1))}/>
   }

@@ -2,6 +2,7 @@
 import ../rules/game { Game }
 import ../rules/playhead { Playhead }
 import ./backdrop { Backdrop }
+import ./beetles { Beetles }
 import ./camera { camera_at }
 import ./flowers { Contenders, FreshFlowers }
 import ./layout { picture_height, width }
@@ -21,6 +22,7 @@ pub view Stage(game: Game, now: Playhead) {
       <Backdrop light={@glow} hour={now.minutes() / 60.0}/>
       <FreshFlowers now={now}/>
       <Contenders game={game} now={now}/>
+      <Beetles game={game} now={now}/>
     </g>
   </svg>
 }

@@ -1,0 +1,122 @@
+// Where each beetle is drawn. It has a perch at every beat, and flies from one to the next.
+import math { pi }
+import ../rules/beat { Beat }
+import ../rules/game { Game }
+import ../rules/lily { Guest, last_leg }
+import ../rules/playhead { Playhead }
+import ../rules/pond { Team }
+import ./geometry { Curve, Point, ease, mix, point, scatter, spiral }
+import ./layout { berth, chamber, fresh_flowers, width }
+
+const flying_scale = 1.7
+
+// Beetles that fail the first leg come down near home, and the others come down together.
+const home_splashes = [
+  point(292.0, 368.0), point(446.0, 404.0), point(600.0, 414.0), point(756.0, 404.0),
+  point(908.0, 368.0),
+]
+
+const far_splashes = [point(446.0, 332.0), point(700.0, 282.0)]
+
+// A scale of 0 is a beetle that has burrowed out of sight.
+pub data Pose { at: Point, angle: F64, scale: F64, is_flying: Bool = false }
+
+// This is none until the beetle sets out from the forest.
+pub fn pose_at(game: Game, now: Playhead, team: Team, seat: Int) -> Pose? {
+  to = try perch(game, now.beat.next(), team, seat)
+  start = 0.4 * scatter(seed(team, seat))
+  share = ease(now.progress, start, start + 0.6)
+  if perch(game, now.beat, team, seat) is some(from) { return fly(from, to, share) }
+  if share == 0.0 { none } else { fly(in_forest(now.beat.next(), team, seat), to, share) }
+}
+
+fn seed(team: Team, seat: Int) -> Int { 100 * Int(team) + seat }
+
+fn fly(from: Pose, to: Pose, share: F64) -> Pose {
+  if share == 0.0 { return from }
+  if share == 1.0 { return to }
+  if from.at == to.at {
+    return Pose { ..to, scale: mix(from.scale, to.scale, share.powi(4)) }
+  }
+
+  lift = point(0.0, -0.22 * (to.at - from.at).length())
+  path = Curve { from: from.at, bend: from.at.toward(to.at, 0.6) + lift, to: to.at }
+  steering = min(1.0, 4.0 * (pi * share).sin())
+  Pose {
+    at: path.at(share),
+    angle: mix(mix(from.angle, to.angle, share), path.heading(share), steering),
+    scale: mix(from.scale, to.scale, share.powi(6)),
+    is_flying: true,
+  }
+}
+
+fn in_forest(wave: Beat, team: Team, seat: Int) -> Pose {
+  x = if wave == :rush { width + 30.0 } else { -30.0 }
+  Pose {
+    at: point(x, 90.0 + 190.0 * scatter(seed(team, seat) + 50)),
+    angle: 0.0,
+    scale: flying_scale,
+  }
+}
+
+fn perch(game: Game, moment: Beat, team: Team, seat: Int) -> Pose? {
+  guest = try game.lily(team, moment).guests.get(seat)
+  angle = 70.0 * scatter(seed(team, seat) + 25) - 35.0
+  place = place_in_crowd(game, moment, team, seat)
+  match guest {
+    :inside => {
+      is_hidden = moment.hides_catches() and team != game.pick.team
+      at = berth(team) + chamber + spiral(seat, 9.2).flattened(0.8)
+      Pose { at, angle, scale: if is_hidden { 0.0 } else { 0.95 } }
+    }
+    :flying => Pose {
+      at: hovering(moment, team, seat, place),
+      angle,
+      scale: flying_scale,
+      is_flying: true,
+    }
+    :scored => {
+      fresh = fresh_flowers[last_leg(seat)]
+      Pose {
+        at: fresh.foot + (chamber + spiral(place, 11.0).flattened(0.7)) * fresh.scale,
+        angle,
+        scale: 1.15 * fresh.scale,
+      }
+    }
+    :ditched(0) => Pose {
+      at: home_splashes[Int(team)] + spiral(seat, 14.0).flattened(0.35),
+      angle: angle + 90.0,
+      scale: 0.9,
+    }
+    :ditched(leg) => Pose {
+      at: far_splashes[leg - 1] + spiral(place, 17.0).flattened(0.35),
+      angle: angle - 90.0,
+      scale: 0.8,
+    }
+  }
+}
+
+// Beetles circle their own flower at take-off, and after that they fly as one swarm.
+fn hovering(moment: Beat, team: Team, seat: Int, place: Int) -> Point {
+  match moment {
+    :take_off => berth(team) + point(0.0, -150.0) + spiral(seat, 22.0).flattened(0.62)
+    :near_leg => point(570.0, 226.0) + spiral(place, 22.0).flattened(0.55)
+    else => point(480.0, 170.0) + spiral(place, 22.0).flattened(0.62)
+  }
+}
+
+// Counts the beetles of any team that come before this one and have met the same fate.
+fn place_in_crowd(game: Game, moment: Beat, team: Team, seat: Int) -> Int {
+  fate = game.lily(team, moment).guests[seat]
+  var place = 0
+  for other_team in Team.all {
+    for other_seat, other in game.lily(other_team, moment).guests {
+      if (other_team, other_seat) == (team, seat) { return place }
+      if other == fate and (fate != :scored or last_leg(other_seat) == last_leg(seat)) {
+        place += 1
+      }
+    }
+  }
+
+  place
+}

@@ -1,8 +1,10 @@
 // The Overnight Lily League. The stage stays put while the story scrolls past it.
 import site
 import ./league
+import ./panels/account { Account }
 import ./panels/feed { Feed }
 import ./panels/transport { Transport }
+import ./rules/ledger { ledger_at }
 import ./scene/stage { Stage }
 import ./scrolling
 
@@ -15,6 +17,7 @@ view Page() {
       <div class="screen">
         <Transport/>
         <Stage game={league.played} now={scrolling.now}/>
+        <Account ledger={ledger_at(league.played, scrolling.reported)}/>
       </div>
     </div>
     <div class="story">

@@ -1,5 +1,5 @@
-.shell, .collar { fill: #5a2c1c; stroke: #1a0c0c; stroke-width: 0.7; }
-.collar { fill: #8a4a2c; }
+.shell, .collar { fill: #8c4426; stroke: #1a0c0c; stroke-width: 0.7; }
+.collar { fill: #c4683c; }
 .legs { fill: none; stroke: #1a0c0c; stroke-width: 0.8; }
 .wings { fill: #dcecff; opacity: 0.8; }
 

@@ -1,4 +1,5 @@
 // Where things are in the picture.
+import ../rules/gold { Pile }
 import ../rules/pond { Team }
 import ./geometry { Point, point }
 
@@ -25,3 +26,25 @@ pub const fresh_flowers = [
 
 // Where the guests sit, from the foot of a full-sized flower.
 pub const chamber = point(0.0, -42.0)
+
+// Below the picture is a row of charts, each with a stack for every team.
+pub const full_height = 863.0
+pub const chart_floor = 802.0
+pub const chart_width = 300.0
+pub const stack_columns = 5
+pub const stack_pitch = 9.6
+
+pub table Chart | pile: Pile | title: Str {
+  burned        | :burned    | "Burned as heat"
+  shivered      | :shivered  | "Shivered away"
+  flown         | :flown     | "Spent in flight"
+  spare         | :spare     | "Left over"
+}
+
+pub fn Chart.center(self) -> F64 { chart_width * (F64(Int(self)) + 0.5) }
+pub fn Chart.stack_center(self, team: Team) -> F64 { @center() + 53.0 * F64(Int(team) - 2) }
+
+pub fn Chart.slot(self, team: Team, slot: Int) -> Point {
+  (column, row) = (slot % stack_columns - stack_columns / 2, slot / stack_columns)
+  point(@stack_center(team), chart_floor) + point(F64(column), -F64(row) - 0.5) * stack_pitch
+}

@@ -1,6 +1,6 @@
-import test_tabs { BrowserTab, css, open_tab }
+import test_tabs { BoundingBox, BrowserTab, css, open_tab }
 import ../rules/pond { Team }
-import ../viewer { skip_to }
+import ../viewer { skip_to, turn_wheel, words }
 
 with test_tabs
 
@@ -34,4 +34,52 @@ test "the beetles that are drawn are the game's, and a shut rival shows none" {
   skip_to(tab, :full_time)
   expect per_team(tab, " .scored") == [7, 1, 10, 5, 6]
   expect per_team(tab, " .ditched") == [0, 16, 0, 10, 0]
+}
+
+test "the charts and the account say where the gold has gone" {
+  tab = open_tab("/")
+  expect words(tab, ".account") == "300 gold tiles = 300 in halos"
+  expect per_team(tab, " .kindling") == [16, 40, 20, 32, 8]
+
+  skip_to(tab, :chill)
+  expect words(tab, ".account")
+    == "300 gold tiles = 10 in halos + 144 with shut rivals + 30 eaten + 116 charted"
+  expect words(tab, ".chart-burned .count") == "16 | 40 | 20 | 32 | 8"
+  expect words(tab, ".chart-shivered .count") == "? | ? | 0 | ? | ?"
+
+  skip_to(tab, :full_time)
+  expect words(tab, ".chart-shivered .count") == "0 | 0 | 0 | 0 | 6"
+  expect words(tab, ".chart-flown .count") == "20 | 20 | 29 | 28 | 18"
+  expect words(tab, ".chart-spare .count") == "24 | 0 | 11 | 0 | 28"
+}
+
+test "each stack is made of as many of its team's tiles as its label says" {
+  tab = open_tab("/")
+  skip_to(tab, :full_time)
+  labels = tab.texts(css(".count"))
+  tiles = Team.all.map(team => tab.bounding_boxes(css(".team-{team.name} .gold")))
+  for stack, plinth in tab.bounding_boxes(css(".plinth")) {
+    above =
+      tiles[stack % 5].count(tile => plinth.x < tile.x + tile.width / 2.0 < plinth.x + plinth.width)
+    expect "{above}" == labels[stack]
+  }
+
+  expect labels.size == 20
+}
+
+test "scrolling backward returns every tile to its place, even in mid-air" {
+  set_time_limit(120s)
+  tab = open_tab("/")
+  var seen = List<List<BoundingBox>>()
+  for _ in 0..14 {
+    seen.push(tab.bounding_boxes(css(".gold")))
+    turn_wheel(tab, 830.0)
+  }
+
+  for step, places in reverse seen {
+    // The first step is only the sunset, which moves no gold.
+    expect places.size == 300 and (places == tab.bounding_boxes(css(".gold"))) == (step == 0)
+    turn_wheel(tab, -830.0)
+    expect places == tab.bounding_boxes(css(".gold"))
+  }
 }

@@ -1,0 +1,87 @@
+// Draws the gold, the sockets that it leaves behind, and the charts that it stacks into.
+import ../rules/beat { Beat }
+import ../rules/game { Game }
+import ../rules/gold { tiles_per_lily }
+import ../rules/ledger { is_sealed, visible_gold }
+import ../rules/pond { Team }
+import ./layout {
+  Chart, chart_floor, full_height, picture_height, stack_columns, stack_pitch, width,
+}
+import ./tile_paths { Tile, in_halo }
+
+// `tiles` has a list for each team. This draws either those in the picture, or those that have
+// left.
+pub view GoldTiles(game: Game, beat: Beat, tiles: [List<Tile>], is_in_picture: Bool) {
+  for team in Team.all {
+    at_lock = visible_gold(game, team, :lock)
+    <g class="team-{team.name}" class.sealed={is_in_picture and is_sealed(game, team, beat)}>
+      for number, tile in tiles[Int(team)] key number {
+        if tile.is_in_picture != is_in_picture { continue }
+        is_kindling = beat.is_before(:opening) and at_lock.places[number].pile == :burned
+        <GoldTile tile={tile} shade={(number * number + number / 2) % 4} is_kindling={is_kindling}/>
+      }
+    </g>
+  }
+}
+
+view GoldTile(tile: Tile, shade: Int, is_kindling: Bool) {
+  <rect
+    class="gold shade-{shade}"
+    class.kindling={is_kindling}
+    x="-5"
+    y="-5"
+    width="10"
+    height="10"
+    transform={placement(tile)}
+  />
+}
+
+fn placement(tile: Tile) -> Text {
+  "translate({tile.at.x} {tile.at.y}) rotate({tile.angle}) scale({tile.size / 10.0})"
+}
+
+pub view Sockets() {
+  for team in Team.all {
+    for slot in 0..tiles_per_lily {
+      <rect
+        class="socket"
+        style.color={team.color}
+        x="-4.6"
+        y="-4.6"
+        width="9.2"
+        height="9.2"
+        transform={placement(in_halo(team, slot))}
+      />
+    }
+  }
+}
+
+pub view Charts(game: Game, beat: Beat) {
+  <rect class="wall" x="-2" y={picture_height} width={width + 4.0} height={full_height}/>
+  for chart in Chart.all {
+    <g class="chart-{chart.name}">
+      for team in Team.all {
+        count = visible_gold(game, team, beat).count(chart.pile)
+        is_unknown =
+          chart == :shivered and is_sealed(game, team, beat) and not beat.is_before(:chill)
+        <Stack chart={chart} team={team} label={if is_unknown { "?" } else { "{count}" }}/>
+      }
+      <text class="title" x={chart.center()} y={chart_floor + 52.0}>{chart.title}</text>
+    </g>
+  }
+}
+
+view Stack(chart: Chart, team: Team, label: Str) {
+  rows = tiles_per_lily / stack_columns
+
+  <g transform="translate({chart.stack_center(team)} {chart_floor})">
+    for column in 0..stack_columns {
+      <path
+        class="bed"
+        d="M{stack_pitch * F64(column - stack_columns / 2)} -0.7v{-stack_pitch * F64(rows)}"
+      />
+    }
+    <rect class="plinth" x="-24" y="3" width="48" height="25" fill={team.color}/>
+    <text class="count" y="16">{label}</text>
+  </g>
+}

@@ -3,6 +3,7 @@ import site
 import ./league
 import ./panels/account { Account }
 import ./panels/feed { Feed }
+import ./panels/scoreboard { Scoreboard }
 import ./panels/transport { Transport }
 import ./rules/ledger { ledger_at }
 import ./scene/stage { Stage }
@@ -24,6 +25,7 @@ view Page() {
       <section class="chapter-page"><h1>"The Overnight Lily League"</h1></section>
       <div id="track">
         <section id="booth" aria-label="Live coverage">
+          <Scoreboard game={league.played} beat={scrolling.reported}/>
           <Feed game={league.played} latest={scrolling.reported}/>
         </section>
       </div>

@@ -1,0 +1,83 @@
+// The live standings. The fourth column has whatever matters just then.
+import fields
+import extra/data_table { Column }
+import ../rules/beat { Beat, clock_text }
+import ../rules/clues { latest_clue }
+import ../rules/game { Game }
+import ../rules/pond { Team }
+import ../rules/standings { Standing, standings_at }
+
+data Line { rank: Text, team: Team, heat: Int, detail: Text, guests: Text, points: Int }
+Line is fields.Fields
+
+pub view Scoreboard(game: Game, beat: Beat) {
+  live lines = standings_at(game, beat).map(standing => line_for(standing, game, beat))
+  live columns = [
+    heading("rank", "#"), heading("team", "Team"), figure("heat", "Heat"),
+    figure("detail", detail_title(beat)), figure("guests", "Beetles"), figure("points", "Points"),
+  ]
+  live table = data_table.table(@lines, line => "{line.team.name}", @columns)
+
+  <div class="scoreboard">
+    <header><h2>"Standings"</h2><p class="basis">{basis(beat)}</p></header>
+    <data_table.Table table={@table} label="Standings" cards={false}>
+      view cell(line, field) {
+        if field == "team" {
+          <span
+            class="name"
+            class.backed={line.team == game.pick.team}
+            style.color={line.team.color}
+          >
+            {line.team.short_title}
+          </span>
+        } else {
+          "{@table.cell_text(line, field)}"
+        }
+      }
+    </data_table.Table>
+  </div>
+}
+
+fn heading(field: Str, label: Str) -> Column { data_table.column(field, label, sortable: false) }
+fn figure(field: Str, label: Str) -> Column { Column { ..heading(field, label), numeric: true } }
+
+fn line_for(standing: Standing, game: Game, beat: Beat) -> Line {
+  Line {
+    rank: if standing.rank is some(rank) { "{rank}" } else { "?" },
+    team: standing.team,
+    heat: game.pick.heat_of(standing.team),
+    detail: detail(standing, game, beat),
+    guests: match standing.guests {
+      :exactly(count) => "{count}"
+      :at_least(count) => "{count} + ?"
+    },
+    points: standing.points,
+  }
+}
+
+fn detail_title(beat: Beat) -> Text {
+  if latest_clue(beat) is some(clue) { return clue.title }
+  if beat.is_before(:reopening) {
+    "Burned"
+  } else if beat.is_before(:near_leg) {
+    "Fuel"
+  } else {
+    "Ditched"
+  }
+}
+
+fn detail(standing: Standing, game: Game, beat: Beat) -> Text {
+  if latest_clue(beat) is some(clue) { return "{clue.reading(game, standing.team)}{clue.unit}" }
+  energy = game.lily(standing.team, beat).gold
+  if beat.is_before(:reopening) { return "{energy.count(:burned)}" }
+  if beat.is_before(:near_leg) { "{energy.eaten()}" } else { "{standing.ditched}" }
+}
+
+fn basis(beat: Beat) -> Text {
+  if beat.hides_catches() {
+    return "as last counted, at {clock_text(Beat.third_wave.minutes())}"
+  }
+
+  if beat.is_before(:near_leg) { return "by beetles, for now" }
+  if beat == :full_time { "final" } else { "by points" }
+}

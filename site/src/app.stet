@@ -4,6 +4,7 @@ import ./league
 import ./panels/account { Account }
 import ./panels/feed { Feed }
 import ./panels/scoreboard { Scoreboard }
+import ./panels/team_sheet { TeamSheet }
 import ./panels/transport { Transport }
 import ./rules/ledger { ledger_at }
 import ./scene/stage { Stage }
@@ -22,7 +23,7 @@ view Page() {
       </div>
     </div>
     <div class="story">
-      <section class="chapter-page"><h1>"The Overnight Lily League"</h1></section>
+      <TeamSheet/>
       <div id="track">
         <section id="booth" aria-label="Live coverage">
           <Scoreboard game={league.played} beat={scrolling.reported}/>

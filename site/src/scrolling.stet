@@ -62,10 +62,12 @@ pub fn go_to(moment: Beat) {
   }
 }
 
-pub fn play_or_pause() {
-  if not @is_playing and @reported == :full_time { go_to(:afternoon) }
-  @is_playing = not @is_playing
+pub fn start_playing() {
+  if @reported == :full_time { go_to(:afternoon) }
+  @is_playing = true
 }
+
+pub fn pause() { @is_playing = false }
 
 task play {
   run while @is_playing

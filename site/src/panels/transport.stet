@@ -8,7 +8,10 @@ pub view Transport() {
   live minutes = scrolling.now.minutes().to_int_clamped()
 
   <div class="transport">
-    <button class="small" on.click={scrolling.play_or_pause()}>
+    <button
+      class="small"
+      on.click={if scrolling.is_playing { scrolling.pause() } else { scrolling.start_playing() }}
+    >
       if scrolling.is_playing {
         <Icon name={icons.pause}/>"Pause"
       } else {

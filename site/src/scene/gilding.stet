@@ -13,11 +13,13 @@ import ./tile_paths { Tile, in_halo }
 // left.
 pub view GoldTiles(game: Game, beat: Beat, tiles: [List<Tile>], is_in_picture: Bool) {
   for team in Team.all {
+    // Until its flower opens, the tiles that the player has chosen to burn are marked.
+    is_planning = team == game.pick.team and beat.is_before(:opening)
     at_lock = visible_gold(game, team, :lock)
     <g class="team-{team.name}" class.sealed={is_in_picture and is_sealed(game, team, beat)}>
       for number, tile in tiles[Int(team)] key number {
         if tile.is_in_picture != is_in_picture { continue }
-        is_kindling = beat.is_before(:opening) and at_lock.places[number].pile == :burned
+        is_kindling = is_planning and at_lock.places[number].pile == :burned
         <GoldTile tile={tile} shade={(number * number + number / 2) % 4} is_kindling={is_kindling}/>
       }
     </g>

@@ -39,7 +39,7 @@ test "the beetles that are drawn are the game's, and a shut rival shows none" {
 test "the charts and the account say where the gold has gone" {
   tab = open_tab("/")
   expect words(tab, ".account") == "300 gold tiles = 300 in halos"
-  expect per_team(tab, " .kindling") == [16, 40, 20, 32, 8]
+  expect per_team(tab, " .kindling") == [0, 0, 20, 0, 0]
 
   skip_to(tab, :chill)
   expect words(tab, ".account")

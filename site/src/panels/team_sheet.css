@@ -1,0 +1,42 @@
+.sheet { display: grid; grid-template-columns: minmax(0, 1fr); gap: clamp(0.7rem, 2.4svh, 1.6rem); }
+h1 { margin: 0; font-size: clamp(2.2rem, 6.4svh, 3.6rem); line-height: 1; color: var(--petal); }
+h1 small { display: block; font: italic 400 0.48em / 1.2 var(--font-heading); letter-spacing: 0; color: var(--foreground); }
+header p { margin: 0.7rem 0 0; line-height: 1.4; }
+
+fieldset { display: block; min-width: 0; margin: 0; padding: 0; border: 0; }
+legend { margin-bottom: 0.4rem; padding: 0; font: 700 1.2rem var(--font-heading); }
+fieldset p { margin: 0.4rem 0 0; font-size: 0.85rem; color: var(--muted-foreground); }
+
+.choices { display: grid; grid-template-columns: repeat(5, 1fr); gap: 3px; }
+
+.choice {
+  --tint: var(--petal);
+  position: relative;
+  display: flex;
+  flex-direction: column;
+  gap: 0.15rem;
+  align-items: center;
+  justify-content: center;
+  margin: 0;
+  padding: 0.5rem 0.1rem;
+  border-bottom: 3px solid var(--tint);
+  border-radius: 2px;
+  background: var(--secondary);
+  font: 700 min(0.72rem, 3vw) / 1.2 var(--font-sans);
+  text-align: center;
+}
+
+.choice:hover { background: var(--accent); }
+.choice:has(:checked) { background: var(--tint); color: var(--background); }
+.choice:has(:focus-visible) { outline: 2px solid var(--foreground); outline-offset: 1px; }
+.choice input { position: absolute; inset: 0; width: 100%; height: 100%; margin: 0; opacity: 0; cursor: pointer; }
+.choice small { color: inherit; font-size: inherit; font-weight: 400; }
+
+dl { display: flex; justify-content: space-between; margin: 0.4rem 0 0; }
+dt { font-size: 0.72rem; color: var(--muted-foreground); }
+dd { margin: 0; font-weight: 700; }
+
+input[type="range"] { display: block; width: 100%; }
+.budget { display: flex; justify-content: space-between; }
+output, .burn b { color: #ff8a5c; }
+.food b { color: var(--gold); }

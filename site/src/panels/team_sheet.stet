@@ -1,0 +1,112 @@
+// The first screen, where the player picks a pond, a lily and a heat.
+import icons { Icon }
+import ../commentary/call { tiles }
+import ../league
+import ../rules/game { Pick }
+import ../rules/lily { max_heat }
+import ../rules/pond { Pond, Team }
+import ../scrolling
+
+pub view TeamSheet() {
+  <section class="chapter-page sheet">
+    <header>
+      <h1><small>"The Overnight "</small>"Lily League"</h1>
+      <p>
+        "Gold tiles are a lily's energy. Burn some to lure beetles tonight, and feed them the rest. "
+        "You score only for those that fly on to a "
+        <b>"fresh white flower"</b>" tomorrow."
+      </p>
+    </header>
+    <PondChoice pick={league.pick}/>
+    <LilyChoice pick={league.pick}/>
+    <HeatChoice pick={league.pick}/>
+    <button class="primary" on.click={scrolling.start_playing()}>
+      <Icon name={icons.chevrons_down}/>"Scroll into dusk"
+    </button>
+  </section>
+}
+
+table forecast(pond: Pond) -> Str {
+  :mirror   => "A mild night and a fair crowd."
+  :frost    => "A bitter night. Cold guests shiver their food away."
+  :carnival => "A huge, hungry swarm, and a long way to fly."
+  :whisper  => "Few beetles, and still air that carries every scent."
+  :gale     => "The wind shreds scent and makes flying dear."
+}
+
+view PondChoice(pick: Pick) {
+  <fieldset>
+    <legend>"Pick a pond"</legend>
+    <div class="choices">
+      for venue in Pond.all {
+        <label class="choice">
+          <input
+            type="radio"
+            name="pond"
+            aria-label={venue.title}
+            checked={venue == pick.pond}
+            on.change={league.choose(Pick { ..league.pick, pond: venue })}
+          />
+          {venue.title}
+        </label>
+      }
+    </div>
+    <p class="forecast">{forecast(pick.pond)}</p>
+    <dl>
+      <div><dt>"Beetles"</dt><dd>{pick.pond.swarm}</dd></div>
+      <div><dt>"Night low"</dt><dd>"{pick.pond.low}°C"</dd></div>
+      <div><dt>"Scent"</dt><dd>"×{pick.pond.carry}"</dd></div>
+      <div><dt>"Each flight"</dt><dd>"{pick.pond.fare(0)}–{pick.pond.fare(2)} tiles"</dd></div>
+    </dl>
+  </fieldset>
+}
+
+view LilyChoice(pick: Pick) {
+  <fieldset>
+    <legend>"Back a lily"</legend>
+    <div class="choices">
+      for team in Team.all {
+        <label class="choice" style.--tint={team.color}>
+          <input
+            type="radio"
+            name="lily"
+            aria-label={team.title}
+            checked={team == pick.team}
+            on.change={league.choose(Pick { ..league.pick, team })}
+          />
+          {team.title}
+          <small class="team-heat">"heat {pick.heat_of(team)}"</small>
+        </label>
+      }
+    </div>
+  </fieldset>
+}
+
+view HeatChoice(pick: Pick) {
+  energy = league.played.lily(pick.team, :lock).gold
+  shivers = pick.pond.shiver_cost(pick.heat)
+
+  <fieldset>
+    <legend>"Set its heat: "<output>{pick.heat}</output></legend>
+    <input
+      type="range"
+      aria-label="Heat"
+      min="0"
+      max={max_heat}
+      value={pick.heat}
+      on.input={league.choose(Pick { ..league.pick, heat: value })}
+    />
+    <p class="budget">
+      <span class="burn"><b>{tiles(energy.count(:burned))}</b>" for warmth and scent"</span>
+      <span class="food"><b>{energy.count(:store)}</b>" for food"</span>
+    </p>
+    <p class="comfort">
+      "{pick.pond.degrees_inside(pick.heat)}°C inside, so "
+      if shivers == 0 {
+        "nobody shivers."
+      } else {
+        "each guest shivers off up to {tiles(shivers)}."
+      }
+    </p>
+  </fieldset>
+}

@@ -58,6 +58,8 @@ h1, h2, h3 { font-family: var(--font-heading); }
 
 .story { grid-area: story; padding-inline: clamp(1rem, 2vw, 2rem); }
 .chapter-page { min-height: calc(100svh - var(--covered)); padding-block: 1.25rem; align-content: center; }
+#report { scroll-margin-top: var(--covered); }
+#booth > button { margin-bottom: 1rem; }
 #track { height: 1500svh; }
 
 #booth {

@@ -3,6 +3,7 @@ import site
 import ./league
 import ./panels/account { Account }
 import ./panels/feed { Feed }
+import ./panels/report { Report }
 import ./panels/scoreboard { Scoreboard }
 import ./panels/team_sheet { TeamSheet }
 import ./panels/transport { Transport }
@@ -28,8 +29,14 @@ view Page() {
         <section id="booth" aria-label="Live coverage">
           <Scoreboard game={league.played} beat={scrolling.reported}/>
           <Feed game={league.played} latest={scrolling.reported}/>
+          if scrolling.reported == :full_time {
+            <button on.click={Window.scroll_to("report")}>"Read the match report"</button>
+          }
         </section>
       </div>
+      <section id="report" class="chapter-page" aria-label="Match report">
+        if scrolling.reported == :full_time { <Report game={league.played}/> }
+      </section>
     </div>
   </main>
 }

@@ -40,12 +40,12 @@ test "Play scrolls until it's paused, or the wheel takes over" {
   expect tab.is_visible("Play") and words(tab, ".clock") == "17:00"
 }
 
-test "Play stops at full time, and then starts over" {
+test "Play stops at the match report, and then starts over" {
   tab = open_tab("/")
   skip_to(tab, :far_leg)
   tab.set_frame_rate(4)
   tab.click("Play")
-  wait(9s)
+  wait(18s)
   expect words(tab, ".clock") == "20:30"
   tab.click("Play")
   wait(1s)

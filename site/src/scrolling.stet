@@ -40,6 +40,9 @@ fn Track.position(self) -> F64 {
   min(traveled / @first_beat, 1.0) + max(0.0, traveled - @first_beat) / @later_beat
 }
 
+// This is where the booth has slid out of view again, and the match report has taken its place.
+fn Track.end(self) -> F64 { last_position + @first_beat / @later_beat }
+
 fn Track.scroll_to(self, target: F64) {
   top = @start + min(target, 1.0) * @first_beat + max(0.0, target - 1.0) * @later_beat
   Window.scroll("html", 0, top.round().to_int_clamped())
@@ -55,6 +58,9 @@ task follow_scroll_bar {
 
 pub fn go_to(moment: Beat) {
   @is_playing = false
+
+  // The scroll event comes a frame later, which is long enough to give away a new game's result.
+  @position = resting_position(moment)
   if moment == :afternoon {
     Window.scroll("html", 0, 0)
   } else if measure() is some(track) {
@@ -74,10 +80,10 @@ task play {
 
   var last_frame = await Window.next_frame()
   var target = (measure() else return).position()
-  while target < last_position {
+  loop {
     frame = await Window.next_frame()
     track = measure() else break
-    if not track.position().is_near(target, interference) { break }
+    if target >= track.end() or not track.position().is_near(target, interference) { break }
 
     // A hidden tab gets no frames, so a long gap counts as a short one.
     target += min(frame - last_frame, 250.0) / milliseconds_per_beat

@@ -1,5 +1,5 @@
 .sheet { display: grid; grid-template-columns: minmax(0, 1fr); gap: clamp(0.7rem, 2.4svh, 1.6rem); }
-h1 { margin: 0; font-size: clamp(2.2rem, 6.4svh, 3.6rem); line-height: 1; color: var(--petal); }
+h1 { margin: 0; font-size: clamp(2.2rem, 6.4svh, 3.6rem); line-height: 1; color: var(--petal); outline: 0; }
 h1 small { display: block; font: italic 400 0.48em / 1.2 var(--font-heading); letter-spacing: 0; color: var(--foreground); }
 header p { margin: 0.7rem 0 0; line-height: 1.4; }
 

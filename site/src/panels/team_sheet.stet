@@ -10,7 +10,7 @@ import ../scrolling
 pub view TeamSheet() {
   <section class="chapter-page sheet">
     <header>
-      <h1><small>"The Overnight "</small>"Lily League"</h1>
+      <h1 id="title" tabindex="-1"><small>"The Overnight "</small>"Lily League"</h1>
       <p>
         "Gold tiles are a lily's energy. Burn some to lure beetles tonight, and feed them the rest. "
         "You score only for those that fly on to a "

@@ -1,0 +1,26 @@
+.report { display: grid; grid-template-columns: minmax(0, 1fr); gap: 1.3rem; }
+h2 { margin: 0; font-size: 2.3rem; line-height: 1.05; color: var(--petal); }
+h3 { margin: 0 0 0.6rem; font-size: 1.2rem; }
+p { margin: 0.6rem 0 0; }
+.key { font-size: 0.85rem; color: var(--muted-foreground); }
+.advice { color: var(--foreground); }
+
+.options { display: grid; grid-template-columns: repeat(11, minmax(0, 1fr)); gap: 2px; }
+
+.option {
+  display: flex;
+  flex-direction: column-reverse;
+  gap: 2px;
+  align-items: center;
+  justify-content: flex-start;
+  height: auto;
+  padding: 0.25rem 0;
+  border-radius: 3px;
+  font-size: 0.8rem;
+}
+
+.option:hover, .option[aria-current] { background: var(--secondary); }
+.block { width: 66%; height: 0.65rem; border: 1px solid var(--tint); border-radius: 1px; opacity: 0.55; }
+.block.counts { background: var(--tint); opacity: 1; }
+.setting { font-weight: 700; color: #ff8a5c; }
+.score { font-weight: 700; }

@@ -2,10 +2,14 @@
 
 @palette { color: #e85d97; gray: cool }
 
-:root, .league {
+:root {
   --font-heading: "Iowan Old Style", "Palatino Linotype", Palatino, Georgia, "Liberation Serif", serif;
   --font-size: 0.95rem;
   --radius: 4px;
+  color-scheme: dark;
+}
+
+.league {
   --secondary: #232a50;
   --accent: #313a6a;
   --muted: #141a35;
@@ -22,19 +26,17 @@
   /* How much of the window's height the stage takes from the story, and the mosaic's shape. */
   --covered: 0px;
   --mosaic-ratio: 1.39;
+
+  display: grid;
+  grid-template-columns: clamp(23.5rem, 29vw, 30rem) minmax(0, 1fr);
+  grid-template-areas: "story stage";
+  background: var(--background);
 }
 
 /* The scroll position is the clock, so the browser mustn't adjust it when the words change. */
 html { overflow-anchor: none; scroll-behavior: auto; }
 
 h1, h2, h3 { font-family: var(--font-heading); }
-
-.league {
-  display: grid;
-  grid-template-columns: clamp(21rem, 29vw, 30rem) minmax(0, 1fr);
-  grid-template-areas: "story stage";
-  background: var(--background);
-}
 
 .stage {
   grid-area: stage;
@@ -72,7 +74,7 @@ h1, h2, h3 { font-family: var(--font-heading); }
 }
 
 @media (orientation: portrait) {
-  :root, .league {
+  .league {
     --transport-height: 2.6rem;
     --ledger-height: 1.8rem;
     --covered: min(60svh, 100vw / var(--mosaic-ratio) + var(--transport-height) + var(--ledger-height));

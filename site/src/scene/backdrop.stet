@@ -3,7 +3,7 @@ import ../rules/pond { Team }
 import ./geometry { ease, point, polar }
 import ./layout { berth, fresh_flowers, horizon, picture_height, width }
 import ./light { Light, Ramp, ramp }
-import ./mosaic { disc }
+import ./mosaic { disc, merged }
 import ./scenery { pad, palm, reeds }
 import ./tesserae { Pieces, Tesserae }
 
@@ -16,30 +16,33 @@ const coral = ramp(0xf0563c, 0xff8466, 0xffc9b4)
 
 // These read nothing that changes, so they're cut once. As constants they'd be a large download.
 live sky = scenery.sky()
-live stars = scenery.stars()
+live stars = merged(scenery.stars())
 live orb = disc(point(0.0, 0.0), 33.0, 4)
 
-live far_forest = scenery.forest(21, 52.0)
-  + palm(point(190.0, 200.0), point(212.0, 88.0))
-  + palm(point(1050.0, 200.0), point(1030.0, 76.0))
-  + palm(point(100.0, 170.0), point(112.0, 56.0))
+live palms = merged(
+  palm(point(190.0, 200.0), point(212.0, 88.0))
+    + palm(point(1050.0, 200.0), point(1030.0, 76.0))
+    + palm(point(100.0, 170.0), point(112.0, 56.0))
+)
 
+live far_forest = scenery.forest(21, 52.0) + [@palms]
 live near_forest = scenery.forest(24, 8.0)
 live water = scenery.water()
 
-live pads = [
-  pad(point(120.0, 250.0), 56.0), pad(point(500.0, 222.0), 34.0), pad(point(1090.0, 262.0), 60.0),
-  pad(point(990.0, 224.0), 32.0),
-]
-  + fresh_flowers.map(flower => pad(flower.foot, 100.0 * flower.scale))
-  + Team.all.map(team => pad(berth(team) + point(0.0, 6.0), 116.0))
+live pads = scenery.raft(
+  [pad(point(120.0, 250.0), 56.0), pad(point(500.0, 222.0), 34.0), pad(point(990.0, 220.0), 32.0)]
+    + fresh_flowers.map(flower => pad(flower.foot, 100.0 * flower.scale))
+    + Team.all.map(team => pad(berth(team) + point(0.0, 6.0), 116.0))
+)
 
-live bank_reeds = reeds(point(14.0, picture_height + 14.0), 1.0)
-  + reeds(point(width - 14.0, picture_height + 14.0), -1.0)
+live bank_reeds = merged(
+  reeds(point(14.0, picture_height + 14.0), 1.0)
+    + reeds(point(width - 14.0, picture_height + 14.0), -1.0)
+)
 
 pub view Backdrop(light: Light, hour: F64) {
   <Tesserae mosaic={@sky} colors={light.sky}/>
-  <g opacity={ease(light.darkness, 0.5, 1.0)}><Pieces mosaics={@stars} colors={silver}/></g>
+  <g opacity={ease(light.darkness, 0.5, 1.0)}><Tesserae mosaic={@stars} colors={silver}/></g>
   <Orb hours_past_peak={hour - 12.0} colors={coral}/>
   <Orb hours_past_peak={hour} colors={silver}/>
   <Pond light={light}/>
@@ -56,10 +59,8 @@ view Pond(light: Light) {
   <Pieces mosaics={@far_forest} colors={light.on(far_leaves)}/>
   <Pieces mosaics={@near_forest} colors={light.on(near_leaves)}/>
   <Tesserae mosaic={@water} colors={light.water}/>
-  for at, floating in @pads key at {
-    <Tesserae mosaic={floating.far_rim} colors={light.on(near_leaves)}/>
-    <Tesserae mosaic={floating.leaf} colors={light.on(pad_green)}/>
-    <Tesserae mosaic={floating.near_rim} colors={light.on(pad_red)}/>
-  }
-  <Pieces mosaics={@bank_reeds} colors={light.on(pad_green)}/>
+  <Tesserae mosaic={@pads.far_rim} colors={light.on(near_leaves)}/>
+  <Tesserae mosaic={@pads.leaf} colors={light.on(pad_green)}/>
+  <Tesserae mosaic={@pads.near_rim} colors={light.on(pad_red)}/>
+  <Tesserae mosaic={@bank_reeds} colors={light.on(pad_green)}/>
 }

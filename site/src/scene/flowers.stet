@@ -63,7 +63,7 @@ view Petals(pieces: [Mosaic], colors: Ramp) {
     <g class="petal">
       <Tesserae
         mosaic={piece}
-        colors={shaded.toward(colors, min(0.3 + F64(at) / 16.0, 1.0))}
+        colors={shaded.toward(colors, min(0.3 + F64(at) / 8.0, 1.0))}
         grout={0.85}
       />
     </g>

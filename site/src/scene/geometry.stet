@@ -34,6 +34,10 @@ pub fn ease(progress: F64, start: F64, end: F64) -> F64 {
   share * share * (3.0 - 2.0 * share)
 }
 
+// Rounds a share to one of a few steps, so that what's costly to redraw isn't redrawn in every
+// frame.
+pub fn stepped(share: F64) -> F64 { (share * 20.0).round() / 20.0 }
+
 // A number from 0 up to 1 that looks random, but is always the same for the same seed.
 pub fn scatter(seed: Int) -> F64 {
   turn = (F64(seed) * 0.6180339887 + 0.37).floor_mod(1.0)

@@ -4,9 +4,11 @@ import ../rules/game { Game }
 import ../rules/gold { tiles_per_lily }
 import ../rules/ledger { is_sealed, visible_gold }
 import ../rules/pond { Team }
+import ./geometry { polar }
 import ./layout {
   Chart, chart_floor, full_height, picture_height, stack_columns, stack_pitch, width,
 }
+import ./mosaic { polygon }
 import ./tile_paths { Tile, in_halo }
 
 // `tiles` has a list for each team. This draws either those in the picture, or those that have
@@ -44,18 +46,17 @@ fn placement(tile: Tile) -> Text {
 
 pub view Sockets() {
   for team in Team.all {
-    for slot in 0..tiles_per_lily {
-      <rect
-        class="socket"
-        style.color={team.color}
-        x="-4.6"
-        y="-4.6"
-        width="9.2"
-        height="9.2"
-        transform={placement(in_halo(team, slot))}
-      />
-    }
+    outlines = List.filled_by(tiles_per_lily, slot => socket_outline(in_halo(team, slot)))
+    <path class="socket" style.color={team.color} d={outlines.join("")}/>
   }
+}
+
+fn socket_outline(tile: Tile) -> Text {
+  polygon(
+    [45.0, 135.0, 225.0, 315.0].map(
+      corner => tile.at + polar(0.65 * tile.size, tile.angle + corner)
+    )
+  )
 }
 
 pub view Charts(game: Game, beat: Beat) {

@@ -58,6 +58,7 @@ pub fn blade(spine: Curve, width: F64, rows: Int, cut: Cut = :sized(8.0)) -> Mos
         + polar((spot.across - 0.5) * width * swell, spine.heading(spot.along) + 90.0)
     },
     spot => 0.1 + 0.75 * spot.along + 0.3 * spot.across,
+    shade_count: 3,
   )
 }
 
@@ -69,6 +70,18 @@ pub fn disc(center: Point, radius: F64, rings: Int, flatness: F64 = 1.0) -> Mosa
     spot => center + polar(radius * spot.across, 360.0 * spot.along).flattened(flatness),
     spot => 0.45 + 0.45 * spot.across * (2.0 * pi * spot.along).cos(),
   )
+}
+
+// Makes one mosaic of several that have the same shades and hardly overlap. When the light or the
+// camera changes, the browser's work depends on the number of paths.
+pub fn merged(pieces: [Mosaic]) -> Mosaic {
+  Mosaic {
+    grout: pieces.map(piece => piece.grout).join(""),
+    shades: List.filled_by(
+      pieces[0].shades.size,
+      shade => pieces.map(piece => piece.shades[shade]).join(""),
+    ),
+  }
 }
 
 // Joints are a little uneven, so that they don't line up from row to row.
@@ -99,7 +112,7 @@ fn tessera(corners: [Point], seed: Int) -> Text {
   polygon(List.filled_by(4, at => corners[at].toward(center, 0.07 + 0.11 * scatter(seed + at + 1))))
 }
 
-fn polygon(corners: [Point]) -> Text {
+pub fn polygon(corners: [Point]) -> Text {
   "M{corners.map(corner => "{tenths(corner.x)} {tenths(corner.y)}").join(" ")}Z"
 }
 

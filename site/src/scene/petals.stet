@@ -1,8 +1,8 @@
 // A flower's shape and color, at any point between one bloom and the next.
 import ../rules/lily { Bloom }
-import ./geometry { Curve, ease, mix, point, polar }
+import ./geometry { Curve, ease, mix, point, polar, stepped }
 import ./light { Ramp, ramp }
-import ./mosaic { Mosaic, blade }
+import ./mosaic { Mosaic, blade, merged }
 
 pub data Look { openness: F64, scale: F64, colors: Ramp }
 
@@ -19,7 +19,7 @@ table look_of(bloom: Bloom) -> Look {
 }
 
 pub fn look_between(from: Bloom, to: Bloom, progress: F64) -> Look {
-  (before, after, share) = (look_of(from), look_of(to), ease(progress, 0.0, 0.7))
+  (before, after, share) = (look_of(from), look_of(to), stepped(ease(progress, 0.0, 0.7)))
   Look {
     openness: mix(before.openness, after.openness, share),
     scale: mix(before.scale, after.scale, share),
@@ -46,7 +46,10 @@ const half = [
 ]
 
 pub fn petals_at(openness: F64) -> List<Mosaic> {
-  half.flat_map(petal => [-1.0, 1.0].map(side => cut_petal(petal, side, openness)))
+  half.map(petal => {
+    right = cut_petal(petal, 1.0, openness)
+    if petal.angle == 0.0 { right } else { merged([cut_petal(petal, -1.0, openness), right]) }
+  })
 }
 
 fn cut_petal(petal: Petal, side: F64, openness: F64) -> Mosaic {
@@ -58,5 +61,5 @@ fn cut_petal(petal: Petal, side: F64, openness: F64) -> Mosaic {
     to: polar(mix(100.0, tip.length(), openness), tip.angle() * openness),
   }
 
-  blade(spine, 26.0, 3, cut: :counted(9))
+  blade(spine, 26.0, 3, cut: :counted(8))
 }

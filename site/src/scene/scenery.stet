@@ -2,7 +2,7 @@
 import math { pi }
 import ./geometry { Curve, Point, mix, point, polar, scatter }
 import ./layout { horizon, picture_height, width }
-import ./mosaic { Mosaic, Spot, blade, disc, lay }
+import ./mosaic { Mosaic, Spot, blade, disc, lay, merged }
 
 pub fn sky() -> Mosaic {
   lay(
@@ -51,7 +51,7 @@ pub fn stars() -> List<Mosaic> {
 
 // Round crowns, which rise toward both banks and leave room for the sun to set.
 pub fn forest(count: Size, lift: F64) -> List<Mosaic> {
-  List.filled_by(count, at => {
+  crowns = List.filled_by(count, at => {
     share = F64(at) / F64(count - 1)
     bank = (2.0 * share - 1.0).powi(4)
     radius = 27.0 + 14.0 * scatter(at + count) + 24.0 * bank
@@ -61,6 +61,9 @@ pub fn forest(count: Size, lift: F64) -> List<Mosaic> {
       (radius / 8.5).to_int_clamped(1, 9),
     )
   })
+
+  // Neighbors overlap, so each layer has every third crown.
+  List.filled_by(3, layer => merged(List.filled_by(count / 3, at => crowns[3 * at + layer])))
 }
 
 pub fn palm(foot: Point, top: Point) -> List<Mosaic> {
@@ -104,6 +107,14 @@ pub fn pad(center: Point, radius: F64) -> Pad {
     spot => 0.2 + 0.5 * spot.across + 0.2 * (24.0 * pi * spot.along).sin(),
   )
   Pad { far_rim: rim(center, radius, -90.0), leaf, near_rim: rim(center, radius, 90.0) }
+}
+
+pub fn raft(pads: [Pad]) -> Pad {
+  Pad {
+    far_rim: merged(pads.map(one => one.far_rim)),
+    leaf: merged(pads.map(one => one.leaf)),
+    near_rim: merged(pads.map(one => one.near_rim)),
+  }
 }
 
 fn rim(center: Point, radius: F64, start: F64) -> Mosaic {

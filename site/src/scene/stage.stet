@@ -6,13 +6,14 @@ import ./backdrop { Backdrop }
 import ./beetles { Beetles }
 import ./camera { camera_at }
 import ./flowers { Contenders, FreshFlowers }
+import ./geometry { stepped }
 import ./gilding { Charts, GoldTiles, Sockets }
 import ./layout { full_height, picture_height, width }
 import ./light { light_at }
 import ./tile_paths { tiles_of }
 
 pub view Stage(game: Game, now: Playhead) {
-  live glow = light_at(now.beat).toward(light_at(now.beat.next()), now.progress)
+  live glow = light_at(now.beat).toward(light_at(now.beat.next()), stepped(now.progress))
   live lens = camera_at(game, now)
   live tiles = Team.all.map(team => tiles_of(game, now, @lens, team))
 

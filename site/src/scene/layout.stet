@@ -14,6 +14,7 @@ const berths = [
 
 // The foot of a team's flower.
 pub fn berth(team: Team) -> Point { berths[Int(team)] }
+pub fn halo_center(team: Team) -> Point { berth(team) + point(0.0, -32.0) }
 
 pub data FreshFlower { foot: Point, scale: F64 }
 

@@ -10,6 +10,7 @@ import ./geometry { stepped }
 import ./gilding { Charts, GoldTiles, Sockets }
 import ./layout { full_height, picture_height, width }
 import ./light { light_at }
+import ./overlays { Captions, Laurels, Scent }
 import ./tile_paths { tiles_of }
 
 pub view Stage(game: Game, now: Playhead) {
@@ -26,8 +27,11 @@ pub view Stage(game: Game, now: Playhead) {
     <g transform="translate({@lens.shift.x} {@lens.shift.y}) scale({@lens.zoom})">
       <Backdrop light={@glow} hour={now.minutes() / 60.0}/>
       <FreshFlowers now={now}/>
+      <Scent game={game} now={now}/>
       <Sockets/>
+      <Laurels game={game} now={now}/>
       <Contenders game={game} now={now}/>
+      <Captions game={game} beat={now.beat}/>
       <Beetles game={game} now={now}/>
     </g>
     <GoldTiles game={game} beat={now.beat} tiles={@tiles} is_in_picture={true}/>

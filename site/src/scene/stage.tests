@@ -83,3 +83,18 @@ test "scrolling backward returns every tile to its place, even in mid-air" {
     expect places == tab.bounding_boxes(css(".gold"))
   }
 }
+
+test "the scent, the captions and the laurels follow the game" {
+  tab = open_tab("/?heat=7")
+  skip_to(tab, :rush)
+  expect per_team(tab, " .wisp") == [4, 10, 7, 8, 2] and words(tab, ".caption text") == ""
+  skip_to(tab, :chill)
+  expect words(tab, ".caption text") == "27°C | 33°C | 30°C | 31°C | 25°C"
+  skip_to(tab, :reopening)
+  expect words(tab, ".caption text")
+    == "7 beetles | 16 beetles | 12 beetles | 14 beetles | 6 beetles"
+  expect tab.count(css(".laurels, .wisp")) == 0
+  skip_to(tab, :full_time)
+  expect words(tab, ".caption text") == "7 points | 2 points | 7 points | 5 points | 6 points"
+  expect per_team(tab, ".laurels") == [1, 0, 1, 0, 0]
+}

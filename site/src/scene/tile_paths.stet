@@ -8,7 +8,7 @@ import ../rules/pond { Team }
 import ./camera { Camera }
 import ./flights { pose_at }
 import ./geometry { Curve, Point, ease, mix, point, polar, scatter }
-import ./layout { Chart, berth }
+import ./layout { Chart, halo_center }
 
 // The edge of the picture only crops the tiles that are still in it.
 pub data Tile { at: Point, angle: F64, size: F64, is_in_picture: Bool = true }
@@ -86,6 +86,6 @@ pub fn in_halo(team: Team, slot: Int) -> Tile {
 
   side = if step % 2 == 0 { 1.0 } else { -1.0 }
   angle = side * (F64(step / 2) + 0.5) * 176.0 / F64(18 + 2 * arc)
-  at = berth(team) + point(0.0, -32.0) + polar(85.0 + 13.5 * F64(arc), angle)
+  at = halo_center(team) + polar(85.0 + 13.5 * F64(arc), angle)
   Tile { at, angle: angle + 8.0 * scatter(slot) - 4.0, size: 12.4 }
 }

@@ -12,10 +12,12 @@ import ./layout { full_height, picture_height, width }
 import ./light { light_at }
 import ./overlays { Captions, Laurels, Scent }
 import ./tile_paths { tiles_of }
+import ./wildlife { Commentators, Heron }
 
 pub view Stage(game: Game, now: Playhead) {
   live glow = light_at(now.beat).toward(light_at(now.beat.next()), stepped(now.progress))
   live lens = camera_at(game, now)
+  live framing = "translate({@lens.shift.x} {@lens.shift.y}) scale({@lens.zoom})"
   live tiles = Team.all.map(team => tiles_of(game, now, @lens, team))
 
   <svg
@@ -24,8 +26,9 @@ pub view Stage(game: Game, now: Playhead) {
     role="img"
     aria-label="A mosaic of five giant water lilies with gold halos, above charts of where the gold goes"
   >
-    <g transform="translate({@lens.shift.x} {@lens.shift.y}) scale({@lens.zoom})">
+    <g transform={@framing}>
       <Backdrop light={@glow} hour={now.minutes() / 60.0}/>
+      <Commentators light={@glow}/>
       <FreshFlowers now={now}/>
       <Scent game={game} now={now}/>
       <Sockets/>
@@ -35,6 +38,7 @@ pub view Stage(game: Game, now: Playhead) {
       <Beetles game={game} now={now}/>
     </g>
     <GoldTiles game={game} beat={now.beat} tiles={@tiles} is_in_picture={true}/>
+    <g transform={@framing}><Heron game={game} now={now}/></g>
     <Charts game={game} beat={now.beat}/>
     <Frame/>
     <GoldTiles game={game} beat={now.beat} tiles={@tiles} is_in_picture={false}/>

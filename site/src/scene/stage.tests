@@ -98,3 +98,11 @@ test "the scent, the captions and the laurels follow the game" {
   expect words(tab, ".caption text") == "7 points | 2 points | 7 points | 5 points | 6 points"
   expect per_team(tab, ".laurels") == [1, 0, 1, 0, 0]
 }
+
+test "the heron comes for its clue, and then goes" {
+  tab = open_tab("/")
+  skip_to(tab, :siesta)
+  expect tab.count(css(".heron")) == 1
+  skip_to(tab, :pollen)
+  expect tab.count(css(".heron")) == 0
+}

@@ -70,7 +70,7 @@ h1, h2, h3 { font-family: var(--font-heading); }
   display: flex;
   flex-direction: column;
   height: calc(100svh - var(--covered));
-  padding-top: min(1.25rem, 1.5vmin);
+  padding-top: clamp(0.3rem, (100svh - var(--covered) - 36rem) / 6, 4rem);
 }
 
 @media (orientation: portrait) {

@@ -1,5 +1,5 @@
 // The pond and its banks, from the sky down to the lily pads.
-import ../rules/pond { Team }
+import ../rules/pond { Pond, Team }
 import ./geometry { ease, point, polar }
 import ./layout { berth, fresh_flowers, horizon, picture_height, width }
 import ./light { Light, Ramp, ramp }
@@ -27,7 +27,6 @@ live palms = merged(
 
 live far_forest = scenery.forest(21, 52.0) + [@palms]
 live near_forest = scenery.forest(24, 8.0)
-live water = scenery.water()
 
 live pads = scenery.raft(
   [pad(point(120.0, 250.0), 56.0), pad(point(500.0, 222.0), 34.0), pad(point(990.0, 220.0), 32.0)]
@@ -40,22 +39,25 @@ live bank_reeds = merged(
     + reeds(point(width - 14.0, picture_height + 14.0), -1.0)
 )
 
-pub view Backdrop(light: Light, hour: F64) {
+pub view Backdrop(pond: Pond, light: Light, hour: F64) {
   <Tesserae mosaic={@sky} colors={light.sky}/>
   <g opacity={ease(light.darkness, 0.5, 1.0)}><Tesserae mosaic={@stars} colors={silver}/></g>
   <Orb hours_past_peak={hour - 12.0} colors={coral}/>
   <Orb hours_past_peak={hour} colors={silver}/>
-  <Pond light={light}/>
+  <Landscape pond={pond} light={light}/>
 }
 
 // The sun or the moon. Once it has set, the water covers it.
 view Orb(hours_past_peak: F64, colors: Ramp) {
-  at = point(width / 2.0, horizon - 38.0) + polar(310.0, 15.0 * hours_past_peak).flattened(0.33)
+  orbit = polar(310.0, 15.0 * hours_past_peak)
+  at = point(width / 2.0, horizon - 38.0) + orbit.flattened(if orbit.y < 0.0 { 0.33 } else { 0.9 })
 
   <g transform="translate({at.x} {at.y})"><Tesserae mosaic={@orb} colors={colors}/></g>
 }
 
-view Pond(light: Light) {
+view Landscape(pond: Pond, light: Light) {
+  live water = scenery.water(pond)
+
   <Pieces mosaics={@far_forest} colors={light.on(far_leaves)}/>
   <Pieces mosaics={@near_forest} colors={light.on(near_leaves)}/>
   <Tesserae mosaic={@water} colors={light.water}/>

@@ -3,7 +3,7 @@
 .shade-2 { fill: #e3a622; }
 .shade-3 { fill: #ffd04e; }
 .kindling { stroke: #ff4a1c; stroke-width: 2.4; }
-.sealed .gold { fill-opacity: 0.5; }
+.sealed .gold { fill-opacity: 0.72; }
 
 .socket { fill: #060918; fill-opacity: 0.45; stroke: currentColor; stroke-opacity: 0.4; stroke-width: 0.6; }
 .wall { fill: var(--background); }

@@ -1,5 +1,6 @@
 // The colors of the hours. Gold is left out of all of them, since it only ever means energy.
 import ../rules/beat { Beat }
+import ../rules/pond { Pond }
 
 pub data Color { red: F64, green: F64, blue: F64 }
 pub Color is vector
@@ -85,6 +86,20 @@ pub fn Light.toward(self, other: Light, share: F64) -> Light {
     water: @water.toward(other.water, share),
     darkness: @darkness + (other.darkness - @darkness) * share,
   }
+}
+
+// Each pond lends its own cast to the sky and the water.
+table cast_of(pond: Pond) -> Ramp? {
+  :mirror   => none
+  :frost    => ramp(0x38486a, 0x8c9cbc, 0xe4ecff)
+  :carnival => ramp(0x4a0c3c, 0xa02c64, 0xff8c80)
+  :whisper  => ramp(0x00200c, 0x085c30, 0x70d8a0)
+  :gale     => ramp(0x141820, 0x48525c, 0xd8e0e0)
+}
+
+pub fn Light.over(self, pond: Pond) -> Light {
+  cast = cast_of(pond) else return self
+  Light { ..self, sky: @sky.toward(cast, 0.25), water: @water.toward(cast, 0.35) }
 }
 
 // How a material looks in this light.

@@ -58,7 +58,6 @@ pub fn blade(spine: Curve, width: F64, rows: Int, cut: Cut = :sized(8.0)) -> Mos
         + polar((spot.across - 0.5) * width * swell, spine.heading(spot.along) + 90.0)
     },
     spot => 0.1 + 0.75 * spot.along + 0.3 * spot.across,
-    shade_count: 3,
   )
 }
 

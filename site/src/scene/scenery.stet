@@ -1,5 +1,6 @@
 // The shapes of everything that stands still.
 import math { pi }
+import ../rules/pond { Pond }
 import ./geometry { Curve, Point, mix, point, polar, scatter }
 import ./layout { horizon, picture_height, width }
 import ./mosaic { Mosaic, Spot, blade, disc, lay, merged }
@@ -17,14 +18,21 @@ pub fn sky() -> Mosaic {
   )
 }
 
-pub fn water() -> Mosaic {
-  lay(46, :sized(13.0), water_point, water_tone, shade_count: 12)
+table wave_height(pond: Pond) -> F64 {
+  :whisper          => 1.5
+  :mirror or :frost => 6.0
+  :carnival         => 9.0
+  :gale             => 19.0
+}
+
+pub fn water(pond: Pond) -> Mosaic {
+  lay(46, :sized(13.0), spot => water_point(spot, wave_height(pond)), water_tone, shade_count: 12)
 }
 
 // The rows grow taller and wavier as they come nearer.
-fn water_point(spot: Spot) -> Point {
+fn water_point(spot: Spot, height: F64) -> Point {
   depth = 0.6 * spot.across + 0.4 * spot.across * spot.across
-  swell = 8.0 * depth.sqrt() * (34.0 * spot.along + 9.0 * spot.across).sin()
+  swell = height * depth.sqrt() * (34.0 * spot.along + 9.0 * spot.across).sin()
   point(width * spot.along, mix(horizon, picture_height + 20.0, depth) + swell)
 }
 

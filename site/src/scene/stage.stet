@@ -15,7 +15,8 @@ import ./tile_paths { tiles_of }
 import ./wildlife { Commentators, Heron }
 
 pub view Stage(game: Game, now: Playhead) {
-  live glow = light_at(now.beat).toward(light_at(now.beat.next()), stepped(now.progress))
+  live glow =
+    light_at(now.beat).toward(light_at(now.beat.next()), stepped(now.progress)).over(game.pick.pond)
   live lens = camera_at(game, now)
   live framing = "translate({@lens.shift.x} {@lens.shift.y}) scale({@lens.zoom})"
   live tiles = Team.all.map(team => tiles_of(game, now, @lens, team))
@@ -27,7 +28,7 @@ pub view Stage(game: Game, now: Playhead) {
     aria-label="A mosaic of five giant water lilies with gold halos, above charts of where the gold goes"
   >
     <g transform={@framing}>
-      <Backdrop light={@glow} hour={now.minutes() / 60.0}/>
+      <Backdrop pond={game.pick.pond} light={@glow} hour={now.minutes() / 60.0}/>
       <Commentators light={@glow}/>
       <FreshFlowers now={now}/>
       <Scent game={game} now={now}/>

@@ -25,7 +25,7 @@
 
   /* How much of the window's height the stage takes from the story, and the mosaic's shape. */
   --covered: 0px;
-  --mosaic-ratio: 1.39;
+  --mosaic-ratio: 1.379;
 
   display: grid;
   grid-template-columns: clamp(23.5rem, 29vw, 30rem) minmax(0, 1fr);

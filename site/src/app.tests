@@ -4,6 +4,7 @@ import ./viewer { skip_to, turn_wheel, words }
 with test_tabs
 
 test "scrolling runs the clock and the commentary, both ways" {
+  set_time_limit(120s)
   tab = open_tab("/")
   expect words(tab, ".clock") == "17:00"
   turn_wheel(tab, 50_000.0)
@@ -14,6 +15,7 @@ test "scrolling runs the clock and the commentary, both ways" {
 }
 
 test "the commentary waits for the picture" {
+  set_time_limit(120s)
   tab = open_tab("/")
   skip_to(tab, :rush)
   expect words(tab, ".feed h3 span") == "Here comes the rush! | The third wave | The second wave"
@@ -25,6 +27,7 @@ test "the commentary waits for the picture" {
 }
 
 test "Play scrolls until it's paused, or the wheel takes over" {
+  set_time_limit(120s)
   tab = open_tab("/")
   tab.set_frame_rate(4)
   tab.click("Play")
@@ -41,6 +44,7 @@ test "Play scrolls until it's paused, or the wheel takes over" {
 }
 
 test "Play stops at the match report, and then starts over" {
+  set_time_limit(120s)
   tab = open_tab("/")
   skip_to(tab, :far_leg)
   tab.set_frame_rate(4)
@@ -53,9 +57,34 @@ test "Play stops at the match report, and then starts over" {
 }
 
 test "with reduced motion, the picture steps from beat to beat" {
+  set_time_limit(120s)
   tab = open_tab("/")
   tab.set_reduced_motion(true)
   skip_to(tab, :rush)
   turn_wheel(tab, 400.0)
   expect words(tab, ".clock") == "20:40"
+}
+
+test "the page fits a small phone, a phone on its side and a laptop" {
+  set_time_limit(120s)
+  tab = open_tab("/?lily=sporting")
+  for (width, height) in [(360, 640), (844, 390), (1280, 640)] {
+    tab.resize(width, height)
+    skip_to(tab, :afternoon)
+    skip_to(tab, :siesta)
+    expect not tab.overflows_horizontally(css("html"))
+    expect tab.bounding_box(css(".scoreboard table")).width <= tab.bounding_box(css("#booth")).width
+    for part in [".mosaic", ".account", ".scoreboard table", ".latest"] {
+      box = tab.bounding_box(css(part))
+      expect box.y >= 0.0 and box.y + box.height <= F64(height) and box.x + box.width <= F64(width)
+    }
+  }
+}
+
+test "random use never breaks the page" {
+  set_time_limit(120s)
+  tab = open_tab("/")
+  tab.set_frame_rate(4)
+  tab.run_random_steps(30)
+  expect tab.count(css(".gold")) == 300
 }

@@ -13,6 +13,11 @@ pub fn leaders(teams: [Team], measure: fn(Team) -> Int) -> Leaders {
   Leaders { teams: teams.filter(team => measure(team) == figure), figure }
 }
 
+pub fn lead_phrase(now: Leaders, earlier: Leaders) -> Text {
+  if now.teams.size > 1 { return "share the lead" }
+  if now.teams == earlier.teams { "stay in front" } else { "take the lead" }
+}
+
 pub fn names(teams: [Team]) -> Text { in_prose(teams.map(team => "{team.short_title}")) }
 
 pub fn in_prose(items: [Text]) -> Text {

@@ -3,7 +3,7 @@ import ../rules/beat { Beat }
 import ../rules/game { Game }
 import ../rules/gold { tiles_per_lily }
 import ../rules/pond { Team }
-import ./call { Call, beetles, leaders, names, tiles }
+import ./call { Call, beetles, lead_phrase, leaders, names, tiles }
 
 pub fn welcome(game: Game) -> Call {
   Call {
@@ -37,12 +37,13 @@ pub fn opening(game: Game) -> Call {
   }
 }
 
-pub fn wave(game: Game, beat: Beat, headline: Str) -> Call {
+pub fn wave(game: Game, beat: Beat, headline: Str, scene: Str) -> Call {
   best = leaders(Team.all, team => game.lily(team, beat).guests.size)
+  earlier = leaders(Team.all, team => game.lily(team, beat.previous()).guests.size)
   own = game.lily(game.pick.team, beat)
   Call {
     headline,
-    jacana: "In they come from the left bank, and {names(best.teams)} lead on {beetles(best.figure)}!",
+    jacana: "{scene} {names(best.teams)} {lead_phrase(best, earlier)}, on {beetles(best.figure)}!",
     caiman: "Your lily has {beetles(own.guests.size)} to show for {tiles(own.gold.count(:burned))}.",
   }
 }

@@ -2,7 +2,7 @@
 import ../rules/beat { Beat }
 import ../rules/game { Game }
 import ../rules/pond { Team }
-import ./call { Call, Leaders, beetles, leaders, names, points, tiles }
+import ./call { Call, Leaders, beetles, lead_phrase, leaders, names, points, tiles }
 
 fn fullest(game: Game) -> Leaders {
   leaders(Team.all, team => game.lily(team, :reopening).guests.size)
@@ -31,10 +31,12 @@ pub fn leg(game: Game, beat: Beat, headline: Str) -> Call {
   scored = Team.all.sum(team => game.lily(team, beat).points() - game.lily(team, before).points())
   fallen = Team.all.sum(team => game.lily(team, beat).ditched() - game.lily(team, before).ditched())
   best = leaders(Team.all, team => game.lily(team, beat).points())
+  earlier = leaders(Team.all, team => game.lily(team, before).points())
+  splashes = if fallen == 0 { "not one splash" } else { "{fallen} in the water" }
   own = game.lily(game.pick.team, beat)
   Call {
     headline,
-    jacana: "{scored} in, and {fallen} in the water! {names(best.teams)} lead on {points(best.figure)}!",
+    jacana: "{scored} in, and {splashes}! {names(best.teams)} {lead_phrase(best, earlier)}, on {points(best.figure)}!",
     caiman: "You have {points(own.points())}, "
       + (if own.flying() == 0 {
         "and nobody left in the air."

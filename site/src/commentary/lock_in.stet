@@ -74,6 +74,7 @@ pub fn thermometer(game: Game) -> Call {
 pub fn breakfast(game: Game) -> Call {
   own = game.lily(game.pick.team, :dawn)
   left = own.gold.count(:store)
+  bellies = List.filled_by(own.guests.size, seat => own.gold.count(:belly(seat)))
   Call {
     headline: if left == 0 {
       "Dawn, and your larder is BARE!"
@@ -81,10 +82,10 @@ pub fn breakfast(game: Game) -> Call {
       "Dawn, and I have not slept!"
     },
     jacana: "That's {tiles(left)} left for {beetles(own.guests.size)}, with two meals still to serve!",
-    caiman: if left >= 2 * own.guests.size {
-      "That will go round."
+    caiman: if bellies.min() is some(least) {
+      "Your hungriest guest is carrying {tiles(least)}. The far flower takes {game.pick.pond.fare(2)}."
     } else {
-      "That won't go round."
+      "It's very peaceful in there."
     },
     focus: game.pick.team,
   }

@@ -11,9 +11,9 @@ pub fn call_at(game: Game, beat: Beat) -> Call {
     :afternoon => dusk.welcome(game)
     :sunset => dusk.team_sheets(game)
     :opening => dusk.opening(game)
-    :first_wave => dusk.wave(game, beat, "The first wave")
-    :second_wave => dusk.wave(game, beat, "The second wave")
-    :third_wave => dusk.wave(game, beat, "The third wave")
+    :first_wave => dusk.wave(game, beat, "The first wave", "Scouts, from the left bank!")
+    :second_wave => dusk.wave(game, beat, "The second wave", "Word has got round the forest.")
+    :third_wave => dusk.wave(game, beat, "The third wave", "They're going in head first!")
     :rush => dusk.rush(game)
     :lock => lock_in.lock(game)
     :supper => lock_in.supper(game)

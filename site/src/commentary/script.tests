@@ -11,8 +11,9 @@ fn said(heat: Int, beat: Beat) -> Text {
 
 test "the first evening's figures" {
   expect said(5, :sunset).starts_with("Dynamo will burn hottest tonight, at heat 10!")
-  expect said(5, :second_wave)
-    .ends_with("Dynamo lead on 6 beetles! / Your lily has 3 beetles to show for 10 tiles.")
+  expect said(5, :second_wave).ends_with(
+    "Dynamo stay in front, on 6 beetles! / Your lily has 3 beetles to show for 10 tiles."
+  )
   expect said(5, :rush).starts_with("28 beetles at once") and said(5, :rush).ends_with("makes 10.")
 }
 
@@ -24,9 +25,10 @@ test "the lock-in follows the player's larder and the cold" {
   expect said(1, :chill).starts_with("Real and Padfield are")
     and said(1, :chill).ends_with(" 8 tiles.")
   expect said(4, :dawn).starts_with("That's 8 tiles left for 9")
-    and said(4, :dawn).contains("won't")
+    and said(4, :dawn).contains("carrying 4 tiles. The far flower takes 4.")
   expect said(3, :dawn).starts_with("That's 20 tiles left for 7")
-    and said(3, :dawn).contains("will")
+    and said(3, :dawn).contains("carrying 4 tiles")
+  expect said(8, :dawn).contains("carrying 2 tiles")
   expect said(5, :noon).starts_with("Not a crunch from Dynamo and Sporting!")
   expect said(1, :pollen).starts_with("You have 4 beetles dusted, with 16 tiles on board!")
 }
@@ -35,10 +37,10 @@ test "the lead changes hands on the last flight" {
   expect said(8, :reopening)
     .starts_with("The biggest catch goes to Dynamo, with 15 beetles! / You have 13.")
   expect said(8, :near_leg)
-    == "17 in, and 10 in the water! Real and Sporting lead on 5 points! / You have 5 points, with 8 still flying."
-  expect said(8, :middle_leg).contains("Real lead on 6 points!")
+    == "17 in, and 10 in the water! Real and Sporting share the lead, on 5 points! / You have 5 points, with 8 still flying."
+  expect said(8, :middle_leg).contains("Real take the lead, on 6 points!")
   expect said(8, :far_leg)
-    .ends_with("Inter lead on 7 points! / You have 6 points, and nobody left in the air.")
+    .ends_with("Inter take the lead, on 7 points! / You have 6 points, and nobody left in the air.")
   expect said(8, :full_time)
     == "Inter win Mirror Lagoon, on 7 points! / Dynamo locked in 15 beetles and lost. Feed your guests."
 }

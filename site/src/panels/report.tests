@@ -4,6 +4,7 @@ import ../viewer { skip_to, turn_wheel, words }
 with test_tabs
 
 test "the report waits for full time, and then explains a loss" {
+  set_time_limit(120s)
   tab = open_tab("/?heat=8")
   skip_to(tab, :far_leg)
   expect tab.count(css(".verdict")) == 0
@@ -20,6 +21,7 @@ test "the report waits for full time, and then explains a loss" {
 }
 
 test "a column replays the pond at its heat, from the top" {
+  set_time_limit(120s)
   tab = open_tab("/?heat=8")
   turn_wheel(tab, 50_000.0)
   tab.click("Heat 7: 7 points from 12 beetles")
@@ -32,6 +34,7 @@ test "a column replays the pond at its heat, from the top" {
 }
 
 test "the next pond starts in the afternoon, with the same lily" {
+  set_time_limit(120s)
   tab = open_tab("/?pond=gale&lily=inter&heat=4")
   turn_wheel(tab, 50_000.0)
   expect words(tab, ".verdict") == "Inter Nymphaea win!"

@@ -2,7 +2,7 @@ header { display: flex; align-items: baseline; justify-content: space-between; m
 h2 { margin: 0; font-size: 1.35rem; }
 .basis { margin: 0; font: italic 1rem var(--font-heading); color: var(--muted-foreground); }
 .scoreboard { margin-bottom: 0.6rem; }
-.scoreboard :global(:is(th, td)) { height: auto; padding: 0.4rem 0.35rem; white-space: nowrap; }
+.scoreboard :global(:is(th, td)) { height: auto; padding: 0.4rem 0.3rem; font-size: 0.875rem; white-space: nowrap; }
 .scoreboard :global(tr) { --row-background: var(--background); }
 .scoreboard :global(:is(th, td)) { background: var(--row-background); }
 .scoreboard :global(td:last-child) { font-weight: 700; }

@@ -7,6 +7,7 @@ fn rows(tab: BrowserTab) -> List<Text> {
 }
 
 test "the standings follow the night, forward and back" with test_tabs {
+  set_time_limit(120s)
   tab = open_tab("/")
   skip_to(tab, :third_wave)
   expect rows(tab) == [

@@ -7,7 +7,7 @@ fieldset { display: block; min-width: 0; margin: 0; padding: 0; border: 0; }
 legend { margin-bottom: 0.4rem; padding: 0; font: 700 1.2rem var(--font-heading); }
 fieldset p { margin: 0.4rem 0 0; font-size: 0.85rem; color: var(--muted-foreground); }
 
-.choices { display: grid; grid-template-columns: repeat(5, 1fr); gap: 3px; }
+.choices { display: grid; grid-template-columns: repeat(5, 1fr); gap: 3px; container-type: inline-size; }
 
 .choice {
   --tint: var(--petal);
@@ -22,7 +22,7 @@ fieldset p { margin: 0.4rem 0 0; font-size: 0.85rem; color: var(--muted-foregrou
   border-bottom: 3px solid var(--tint);
   border-radius: 2px;
   background: var(--secondary);
-  font: 700 min(0.72rem, 3vw) / 1.2 var(--font-sans);
+  font: 700 min(0.8rem, 3.2cqw) / 1.2 var(--font-sans);
   text-align: center;
 }
 

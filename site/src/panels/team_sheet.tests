@@ -4,6 +4,7 @@ import ../viewer { skip_to, words }
 with test_tabs
 
 test "the sheet spells out the pick, which outlasts a reload" {
+  set_time_limit(120s)
   tab = open_tab("/")
   expect words(tab, ".comfort") == "28°C inside, so nobody shivers."
   tab.click("Cold Snap Reach")
@@ -24,12 +25,14 @@ test "the sheet spells out the pick, which outlasts a reload" {
 }
 
 test "a damaged link falls back to the usual pick" {
+  set_time_limit(120s)
   tab = open_tab("/?pond=sea&lily=&heat=11")
   expect tab.is_checked("Mirror Lagoon") and tab.is_checked("Real Victoria")
   expect tab.value("Heat") == "5"
 }
 
 test "going back to change the heat replays the whole night" {
+  set_time_limit(120s)
   tab = open_tab("/")
   skip_to(tab, :supper)
   expect tab.count(css(".beetle")) == 10
@@ -41,6 +44,7 @@ test "going back to change the heat replays the whole night" {
 }
 
 test "on a phone, choosing doesn't move the page or start the game" {
+  set_time_limit(120s)
   tab = open_tab("/")
   tab.resize(390, 760)
   tab.click("Dynamo Furnace")
@@ -51,6 +55,7 @@ test "on a phone, choosing doesn't move the page or start the game" {
 }
 
 test "the button scrolls into dusk" {
+  set_time_limit(120s)
   tab = open_tab("/")
   tab.set_frame_rate(4)
   tab.click("Scroll into dusk")

@@ -6,8 +6,12 @@ p { display: flex; align-items: baseline; gap: 0.6rem; margin: 0; white-space: n
 .chapter, .venue { font: italic 1rem var(--font-heading); color: var(--muted-foreground); white-space: nowrap; }
 input { flex: 1; min-width: 0; }
 
+@media (orientation: portrait) {
+  .transport { padding-inline: 0.6rem; }
+}
+
 @container (width < 40rem) {
-  .transport { gap: 0.6rem; padding-inline: 0.6rem; }
+  .transport { gap: 0.6rem; }
   .clock { font-size: 1rem; }
   .venue { display: none; }
 }

@@ -5,12 +5,12 @@ import ./beat { Beat }
 import ./game { Game }
 import ./pond { Team }
 
-pub table Clue | beat: Beat   | title: Str    | unit: Str {
-  waterline    | :midnight    | "Sag"         | " mm"
-  hydrophone   | :small_hours | "Rustles"     | "/min"
-  thermometer  | :chill       | "Inside"      | "°C"
-  chewing      | :noon        | "Chews"       | "/min"
-  heron        | :siesta      | "Heron stare" | " s"
+pub table Clue | beat: Beat   | title: Str | unit: Str {
+  waterline    | :midnight    | "Sag"      | " mm"
+  hydrophone   | :small_hours | "Rustles"  | "/min"
+  thermometer  | :chill       | "Inside"   | "°C"
+  chewing      | :noon        | "Chews"    | "/min"
+  heron        | :siesta      | "Stare"    | " s"
 }
 
 pub fn Clue.reading(self, game: Game, team: Team) -> Int {

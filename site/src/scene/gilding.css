@@ -14,6 +14,6 @@ text { text-anchor: middle; }
 .count { font-size: 18px; font-weight: 700; fill: #0b0f22; dominant-baseline: central; }
 
 @container (width < 40rem) {
-  .title { font-size: 32px; }
+  .title { font-size: 32px; translate: 0 7px; }
   .count { font-size: 29px; }
 }

@@ -29,7 +29,7 @@ pub const fresh_flowers = [
 pub const chamber = point(0.0, -42.0)
 
 // Below the picture is a row of charts, each with a stack for every team.
-pub const full_height = 863.0
+pub const full_height = 870.0
 pub const chart_floor = 802.0
 pub const chart_width = 300.0
 pub const stack_columns = 5

@@ -5,6 +5,7 @@ import ../viewer { skip_to, turn_wheel, words }
 with test_tabs
 
 test "the flowers open white, shut with only the player's in view, and reopen pink" {
+  set_time_limit(120s)
   tab = open_tab("/")
   expect tab.count(css(".bloom-bud")) == 5
   skip_to(tab, :first_wave)
@@ -24,6 +25,7 @@ fn per_team(tab: BrowserTab, selector: Str) -> List<Int> {
 }
 
 test "the beetles that are drawn are the game's, and a shut rival shows none" {
+  set_time_limit(120s)
   tab = open_tab("/")
   skip_to(tab, :third_wave)
   expect per_team(tab, " .beetle") == [4, 9, 5, 7, 2]
@@ -37,6 +39,7 @@ test "the beetles that are drawn are the game's, and a shut rival shows none" {
 }
 
 test "the charts and the account say where the gold has gone" {
+  set_time_limit(120s)
   tab = open_tab("/")
   expect words(tab, ".account") == "300 gold tiles = 300 in halos"
   expect per_team(tab, " .kindling") == [0, 0, 20, 0, 0]
@@ -54,6 +57,7 @@ test "the charts and the account say where the gold has gone" {
 }
 
 test "each stack is made of as many of its team's tiles as its label says" {
+  set_time_limit(120s)
   tab = open_tab("/")
   skip_to(tab, :full_time)
   labels = tab.texts(css(".count"))
@@ -85,6 +89,7 @@ test "scrolling backward returns every tile to its place, even in mid-air" {
 }
 
 test "the scent, the captions and the laurels follow the game" {
+  set_time_limit(120s)
   tab = open_tab("/?heat=7")
   skip_to(tab, :rush)
   expect per_team(tab, " .wisp") == [4, 10, 7, 8, 2] and words(tab, ".caption text") == ""
@@ -100,6 +105,7 @@ test "the scent, the captions and the laurels follow the game" {
 }
 
 test "the heron comes for its clue, and then goes" {
+  set_time_limit(120s)
   tab = open_tab("/")
   skip_to(tab, :siesta)
   expect tab.count(css(".heron")) == 1

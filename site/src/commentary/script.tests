@@ -85,3 +85,18 @@ test "in every game, the rivals under suspicion are just those with the highest 
     }
   }
 }
+
+test "the fares are called at take-off" {
+  expect said(5, :take_off).starts_with("All 55 beetles")
+  expect said(5, :take_off).ends_with("2 tiles to the near one, 3 to the middle and 4 to the far.")
+}
+
+test "the rustles only back up the sag when they name the same rivals" {
+  for pick in every_pick() {
+    played = Game(pick)
+    (sag, rustles) = (call_at(played, :midnight).jacana, call_at(played, :small_hours).jacana)
+    is_same =
+      Team.all.all(team => sag.contains(team.short_title) == rustles.contains(team.short_title))
+    expect rustles.contains("First the sag") == is_same
+  }
+}

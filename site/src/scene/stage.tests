@@ -112,3 +112,13 @@ test "the heron comes for its clue, and then goes" {
   skip_to(tab, :pollen)
   expect tab.count(css(".heron")) == 0
 }
+
+test "the fresh flowers are open in time for the last flight" {
+  set_time_limit(120s)
+  tab = open_tab("/")
+  skip_to(tab, :chill)
+  buds = tab.bounding_boxes(css(".fresh"))
+  skip_to(tab, :take_off)
+  flowers = tab.bounding_boxes(css(".fresh"))
+  for leg in 0..3 { expect flowers[leg].width > 1.4 * buds[leg].width }
+}

@@ -92,7 +92,7 @@ pub fn Light.toward(self, other: Light, share: F64) -> Light {
 table cast_of(pond: Pond) -> Ramp? {
   :mirror   => none
   :frost    => ramp(0x38486a, 0x8c9cbc, 0xe4ecff)
-  :carnival => ramp(0x4a0c3c, 0xa02c64, 0xff8c80)
+  :carnival => ramp(0x400c88, 0x8c20c8, 0xff80e0)
   :whisper  => ramp(0x00200c, 0x085c30, 0x70d8a0)
   :gale     => ramp(0x141820, 0x48525c, 0xd8e0e0)
 }

@@ -1,0 +1,92 @@
+import test_tabs { BrowserTab, becomes_true, css, open_tab, wait }
+import ./viewer { skip_to, turn_wheel, words }
+
+with test_tabs
+
+fn resize(tab: BrowserTab, width: Int, height: Int) {
+  tab.resize(width, height)
+  wait(100ms)
+}
+
+fn open_at(width: Int, height: Int) -> BrowserTab {
+  tab = open_tab("/")
+  resize(tab, width, height)
+  tab
+}
+
+// Whether all of it is in the window, and none of it is behind the stage.
+fn is_in_view(tab: BrowserTab, selector: Str, window_height: Int) -> Bool {
+  (box, stage) = (tab.bounding_box(css(selector)), tab.bounding_box(css(".stage")))
+  top = if stage.x < box.x { stage.y + stage.height } else { 0.0 }
+  top <= box.y and box.y + box.height <= F64(window_height)
+}
+
+test "turning a phone in the lock-in doesn't give away the result" {
+  set_time_limit(120s)
+  tab = open_at(390, 844)
+  skip_to(tab, :dawn)
+  for (width, height) in [(844, 390), (390, 844)] {
+    resize(tab, width, height)
+    expect words(tab, ".clock, .latest h3 span") == "06:00 | Dawn, and your larder is BARE!"
+    expect words(tab, ".account")
+      == "300 gold tiles = 144 with shut rivals + 40 eaten + 116 charted"
+    expect tab.is_visible("Play")
+  }
+}
+
+test "scrolling carries on from the same moment in a smaller window" {
+  set_time_limit(120s)
+  tab = open_at(1440, 900)
+  skip_to(tab, :siesta)
+  resize(tab, 1280, 640)
+  expect words(tab, ".clock") == "15:30" and tab.has_text(css("tr", showing: "Dynamo"), "9 + ?")
+  call = words(tab, ".latest h3 span")
+  for _ in 0..10 {
+    if words(tab, ".latest h3 span") == call { turn_wheel(tab, 60.0) }
+  }
+
+  expect words(tab, ".latest h3 span") == "POLLEN! POLLEN EVERYWHERE!"
+  turn_wheel(tab, -60.0)
+  expect words(tab, ".latest h3 span") == call
+}
+
+test "tiles in the air stay put through ten changes of size, there and back" {
+  set_time_limit(120s)
+  tab = open_at(1440, 760)
+  skip_to(tab, :second_wave)
+  turn_wheel(tab, 270.0)
+  tiles = tab.bounding_boxes(css(".gold"))
+  expect words(tab, ".clock") == "19:45"
+  for _ in 0..10 {
+    for height in [900, 760] {
+      resize(tab, 1440, height)
+      expect words(tab, ".clock") == "19:45"
+    }
+  }
+
+  expect tab.bounding_boxes(css(".gold")) == tiles
+}
+
+test "the match report stays in view when the phone is turned upright" {
+  set_time_limit(120s)
+  tab = open_at(844, 390)
+  skip_to(tab, :full_time)
+  tab.click("Read the match report")
+  turn_wheel(tab, each(0.0, 5000.0))
+  resize(tab, 390, 844)
+  expect words(tab, ".clock, .verdict") == "20:30 | Real Victoria win!"
+  expect is_in_view(tab, ".verdict", 844)
+}
+
+test "Play keeps going when the phone is turned" {
+  set_time_limit(120s)
+  tab = open_at(390, 844)
+  skip_to(tab, :midnight)
+  call = words(tab, ".latest h3 span")
+  tab.set_frame_rate(4)
+  tab.click("Play")
+  wait(1s)
+  resize(tab, 844, 390)
+  expect becomes_true(6s, () => words(tab, ".latest h3 span") != call)
+  expect words(tab, ".latest h3 span") == "Rustling! We have rustling!" and tab.is_visible("Pause")
+}

@@ -1,4 +1,6 @@
+import random { Rng }
 import test_tabs { BrowserTab, becomes_true, css, open_tab, wait }
+import ./rules/beat { Beat }
 import ./viewer { skip_to, turn_wheel, words }
 
 with test_tabs
@@ -89,4 +91,97 @@ test "Play keeps going when the phone is turned" {
   resize(tab, 844, 390)
   expect becomes_true(6s, () => words(tab, ".latest h3 span") != call)
   expect words(tab, ".latest h3 span") == "Rustling! We have rustling!" and tab.is_visible("Pause")
+}
+
+// Each case takes a second or two in Chromium, so these tests draw their own, and share one tab.
+const drawn_cases = 10
+
+fn any_length(edit rng: Rng) -> Int { 320 + rng.below(1200) }
+fn any_beat(edit rng: Rng) -> Beat { Beat.all[rng.below(Beat.all.size)] }
+fn moment_shown(tab: BrowserTab) -> Text { words(tab, ".clock, .account, td, .latest") }
+
+test "no change of size moves the night, even for a frame" {
+  set_time_limit(180s)
+  tab = open_tab("/")
+  var rng = random.new(1)
+  for _ in 0..drawn_cases {
+    (width, height) = (any_length(edit rng), any_length(edit rng))
+    resize(tab, width, height)
+    skip_to(tab, any_beat(edit rng))
+    turn_wheel(tab, F64(rng.below(height)))
+    (shown, tiles) = (moment_shown(tab), tab.bounding_boxes(css(".gold")))
+    (other_width, other_height) = (any_length(edit rng), any_length(edit rng))
+    always(
+      () => moment_shown(tab) == shown,
+      () => {
+        resize(tab, other_width, height)
+        resize(tab, other_width, other_height)
+        resize(tab, width, height)
+      },
+    )
+
+    expect tab.bounding_boxes(css(".gold")) == tiles and tab.is_visible("Play")
+  }
+}
+
+test "after any change of size, the page is scrolled as if it had always been that size" {
+  set_time_limit(180s)
+  tab = open_tab("/")
+  var rng = random.new(2)
+  for _ in 0..drawn_cases {
+    moment = any_beat(edit rng)
+    skip_to(tab, moment)
+    resize(tab, any_length(edit rng), any_length(edit rng))
+    resized = tab.bounding_box(css("html")).y
+    skip_to(tab, if moment == :dawn { :noon } else { :dawn })
+    skip_to(tab, moment)
+    expect resized == tab.bounding_box(css("html")).y
+  }
+}
+
+test "Play keeps its pace through any change of size" {
+  set_time_limit(180s)
+  tab = open_tab("/")
+  tab.set_frame_rate(4)
+  var rng = random.new(3)
+  for _ in 0..drawn_cases {
+    from = any_beat(edit rng).previous()
+    skip_to(tab, from)
+    tab.click("Play")
+    wait(1s)
+    tab.resize(any_length(edit rng), any_length(edit rng))
+
+    // A beat takes six seconds, and the time slider may have left it nearly a second in.
+    wait(4s)
+    expect tab.value("Time") == "{Int(from)}"
+    wait(1500ms)
+    expect tab.value("Time") == "{Int(from.next())}"
+    tab.click("Pause")
+  }
+}
+
+test "someone on the opening screen stays there, at its top or at its foot" {
+  set_time_limit(120s)
+  (pixels, part) = each((0.0, "#title"), (180.0, ".sheet > button"))
+  tab = open_at(390, 844)
+  turn_wheel(tab, pixels)
+  for (width, height) in [(844, 390), (360, 640), (390, 844), (1440, 900)] {
+    resize(tab, width, height)
+    expect words(tab, ".clock") == "17:00" and is_in_view(tab, part, height)
+  }
+}
+
+test "someone reading the match report keeps it in view, and can scroll back into the night" {
+  set_time_limit(120s)
+  tab = open_at(390, 844)
+  skip_to(tab, :full_time)
+  tab.click("Read the match report")
+  turn_wheel(tab, each(0.0, -150.0))
+  for (width, height) in [(844, 390), (1440, 900), (360, 640), (390, 844)] {
+    resize(tab, width, height)
+    expect words(tab, ".clock") == "20:30" and is_in_view(tab, ".report header", height)
+  }
+
+  turn_wheel(tab, -700.0)
+  expect words(tab, ".latest h3 span") == "At the far flower"
 }

@@ -4,6 +4,8 @@ A scrolling mosaic that reports two nights on a pond as a tournament between fiv
 
 Pick a pond, back a lily, set its heat, and scroll. You can also press Play, or drag the time slider. A jacana and a caiman call the game, and the match report shows what every other heat would have scored. Your pick is kept in the address, so a link shows a friend the same night.
 
+Resizing the window or turning a phone leaves you at the same moment, and Play goes on if it was going. The opening screen stays in view, and so does the match report, which goes back to its heading if you had scrolled past that.
+
     stet run --watch    # serves the page, and prints its address
     stet prove          # proves the claims
     stet test           # runs the tests, some of them in Chromium
@@ -25,6 +27,7 @@ There are 275 games in all (5 ponds, 5 lilies and 11 heats), so "in every game" 
 |-|-|-|
 | Every gold tile is accounted for | A lily always has 60 tiles, no two in one place and none above the top of its pile. The parts of the account always add up to 300. | That the right number of tiles moves, that 300 are drawn, and that each stack matches its label. |
 | Scrolling back returns each tile | | The picture is worked out from the pick and the scroll position alone. A browser test scrolls down and back, and compares all 300 tiles at each stop. |
+| Changing the window's size never changes the moment | | Browser tests draw sizes and moments, and check the clock, standings and commentary in every frame, the tiles, the scroll position and Play's pace. No real phone has been tried. |
 | No beetle leaves a closed flower | Whatever happens, in any order, a flower's guests don't change unless it's open both before and after. Until it has turned pink, all who came in are still inside. | That your beetles are placed behind the shut petals, in every game, and that a shut rival's aren't drawn. |
 | Only dusted beetles score | A flower sheds its pollen before it turns pink, and a beetle only scores by flying the leg that ends at its white flower. | That each of yours scores exactly when it took off with enough tiles, in every game. |
 | The standings follow the night | The running order has each team once, best first. A row's points, and any exact count of beetles, are the simulation's. A rival's count is inexact from the last wave until the reopening, and only then. | What "best" means at each hour, the ranks, the partial counts and the table as it's drawn. |

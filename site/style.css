@@ -62,7 +62,6 @@ h1, h2, h3 { font-family: var(--font-heading); }
 .chapter-page { min-height: calc(100svh - var(--covered)); padding-block: 1.25rem; align-content: center; }
 #report { scroll-margin-top: var(--covered); }
 #booth > button { margin-bottom: 1rem; }
-#track { height: 1500svh; }
 
 #booth {
   position: sticky;

@@ -25,7 +25,7 @@ view Page() {
     </div>
     <div class="story">
       <TeamSheet/>
-      <div id="track">
+      <div id="track" style.height="{100 * scrolling.track_screens}svh">
         <section id="booth" aria-label="Live coverage">
           <Scoreboard game={league.played} beat={scrolling.reported}/>
           <Feed game={league.played} latest={scrolling.reported}/>

@@ -1,14 +1,22 @@
 // The scroll bar is the only clock. Play and the time slider work by moving it.
+import browser
 import page
 import ./rules/beat { Beat }
 import ./rules/playhead { Playhead, last_position, playhead_at, resting_position }
 
 const milliseconds_per_beat = 6000.0
 
+// The track is this many times as tall as the window.
+pub const track_screens = 15
+
+// Positions from here up to 0 scroll through an opening screen that's too tall for the window.
+const top_position = -1.0
+
 // Play gives way when the page is further than this many beats from where it put it.
 const interference = 0.01
 
-var position = 0.0
+var position = top_position
+var mark: Mark? = none
 var wants_less_motion = false
 pub var is_playing = false
 
@@ -21,22 +29,45 @@ pub live now = if @wants_less_motion {
 pub live reported = playhead_at(@position).beat
 
 // The first beat passes while the booth slides into view, and the rest while it sticks. All of
-// these are in pixels of scrolling.
-data Track { scrolled: F64, start: F64, first_beat: F64, later_beat: F64 }
+// these are in pixels.
+data Track {
+  window_width: F64,
+  window_height: F64,
+  scrolled: F64,
+  start: F64,
+  first_beat: F64,
+  later_beat: F64,
+}
+
+// The scroll bar only stops at whole pixels, so the one where the page last put it stands for the
+// exact position that was meant.
+data Mark { track: Track, position: F64 }
 
 fn measure() -> Track? {
   (document, track, booth) =
     (try page.rect("html"), try page.rect("#track"), try page.rect("#booth"))
+
+  // Unlike Window.size, this holds still while a phone's address bar slides in and out.
+  window_height = track.height / F64(track_screens)
   Track {
+    window_width: document.width,
+    window_height,
     scrolled: -document.y,
-    start: max(0.0, track.y - document.y - F64(Window.size().1)),
+    start: max(0.0, track.y - document.y - window_height),
     first_beat: booth.height,
     later_beat: (track.height - booth.height) / (last_position - 1.0),
   }
 }
 
+// A zoomed page's measurements may waver a little as it scrolls.
+fn Track.is_same_size(self, other: Track) -> Bool {
+  @window_width.is_near(other.window_width, 0.01)
+    and @window_height.is_near(other.window_height, 0.01)
+}
+
 fn Track.position(self) -> F64 {
-  traveled = max(0.0, @scrolled - @start)
+  if @scrolled <= @start { return top_position + @scrolled / max(@start, 1.0) }
+  traveled = @scrolled - @start
   min(traveled / @first_beat, 1.0) + max(0.0, traveled - @first_beat) / @later_beat
 }
 
@@ -44,13 +75,45 @@ fn Track.position(self) -> F64 {
 fn Track.end(self) -> F64 { last_position + @first_beat / @later_beat }
 
 fn Track.scroll_to(self, target: F64) {
-  top = @start + min(target, 1.0) * @first_beat + max(0.0, target - 1.0) * @later_beat
-  Window.scroll("html", 0, top.round().to_int_clamped())
+  top = @start * min(target - top_position, 1.0)
+    + @first_beat * target.clamp(0.0, 1.0)
+    + @later_beat * max(0.0, target - 1.0)
+
+  // Window.scroll doesn't take effect at once, so where it stopped couldn't be measured.
+  window.scroll_to(0.0, top.round())
+}
+
+// A position means the same at every size until the match report starts to slide in. That stays as
+// far in as it was, but stops at its heading.
+fn carried_over(from: F64, before: Track, after: Track) -> F64 {
+  if from <= last_position { return from }
+  share = min((from - last_position) / (before.end() - last_position), 1.0)
+  last_position + share * (after.end() - last_position)
+}
+
+fn move_to(target: F64) {
+  // The scroll event comes a frame later, which is long enough to give away a new game's result.
+  @position = target
+  (measure() else return).scroll_to(target)
+  @mark = Mark { track: measure() else return, position: target }
+}
+
+// The position follows the scroll bar, unless the window has changed size. Then the same pixels
+// would be another moment, so the scroll bar follows the position.
+fn catch_up() {
+  track = measure() else return
+  latest = @mark else Mark { track, position: track.position() }
+  @mark = latest
+  if track.is_same_size(latest.track) {
+    @position = if track == latest.track { latest.position } else { track.position() }
+  } else {
+    move_to(carried_over(@position, latest.track, track))
+  }
 }
 
 task follow_scroll_bar {
   loop {
-    if measure() is some(track) { @position = track.position() }
+    catch_up()
     @wants_less_motion = Window.matches_media("(prefers-reduced-motion: reduce)")
     await Window.wait_for(["scroll", "resize"])
   }
@@ -58,14 +121,7 @@ task follow_scroll_bar {
 
 pub fn go_to(moment: Beat) {
   @is_playing = false
-
-  // The scroll event comes a frame later, which is long enough to give away a new game's result.
-  @position = resting_position(moment)
-  if moment == :afternoon {
-    Window.scroll("html", 0, 0)
-  } else if measure() is some(track) {
-    track.scroll_to(resting_position(moment))
-  }
+  move_to(if moment == :afternoon { top_position } else { resting_position(moment) })
 }
 
 pub fn start_playing() {
@@ -79,16 +135,18 @@ task play {
   run while @is_playing
 
   var last_frame = await Window.next_frame()
-  var target = (measure() else return).position()
+  catch_up()
+  move_to(max(@position, 0.0))
   loop {
     frame = await Window.next_frame()
-    track = measure() else break
-    if target >= track.end() or not track.position().is_near(target, interference) { break }
+    catch_up()
+    latest = @mark else break
+    if latest.position >= latest.track.end() { break }
+    if not @position.is_near(latest.position, interference) { break }
 
     // A hidden tab gets no frames, so a long gap counts as a short one.
-    target += min(frame - last_frame, 250.0) / milliseconds_per_beat
+    move_to(latest.position + min(frame - last_frame, 250.0) / milliseconds_per_beat)
     last_frame = frame
-    track.scroll_to(target)
   }
 
   @is_playing = false

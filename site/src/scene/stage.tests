@@ -38,6 +38,21 @@ test "the beetles that are drawn are the game's, and a shut rival shows none" {
   expect per_team(tab, " .ditched") == [0, 16, 0, 10, 0]
 }
 
+test "a rival's counted beetles stay in sight through the rush, until its petals shut" {
+  set_time_limit(120s)
+  tab = open_tab("/")
+  skip_to(tab, :rush)
+  expect per_team(tab, " .beetle") == [4, 9, 10, 7, 2]
+  skip_to(tab, :lock)
+  expect per_team(tab, " .beetle") == [0, 0, 10, 0, 0]
+  skip_to(tab, :reopening)
+  expect per_team(tab, " .beetle") == [7, 17, 10, 15, 6]
+
+  tab.visit("/?pond=carnival&lily=padfield&heat=10")
+  skip_to(tab, :rush)
+  expect per_team(tab, " .beetle") == [5, 7, 5, 6, 18]
+}
+
 test "the charts and the account say where the gold has gone" {
   set_time_limit(120s)
   tab = open_tab("/")

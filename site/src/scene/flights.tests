@@ -1,4 +1,5 @@
 import ../rules/picks { every_pick }
+import ./petals { look_between }
 
 test "in every game, the player's beetles stay behind the petals while they shut, stay shut and part" {
   for pick in every_pick() {
@@ -12,6 +13,39 @@ test "in every game, the player's beetles stay behind the petals while they shut
           expect point(offset.x / 48.0, offset.y / 38.0).length() < 1.0 and not pose.is_flying
         }
       }
+    }
+  }
+}
+
+test "in every game, a rival shows just the beetles that were counted, until its petals cover them" {
+  set_time_limit(120s)
+  for pick in every_pick() {
+    played = Game(pick)
+    for moment in Beat.all[Int(Beat.third_wave)..Int(Beat.reopening)] {
+      for step in 0..20 {
+        now = Playhead { beat: moment, progress: F64(step) / 20.0 }
+        for rival in Team.all {
+          if rival != pick.team { expect_only_counted_guests(played, now, rival) }
+        }
+      }
+    }
+  }
+}
+
+fn expect_only_counted_guests(played: Game, now: Playhead, rival: Team) {
+  (before, after) = (played.lily(rival, now.beat).bloom, played.lily(rival, now.beat.next()).bloom)
+  openness = look_between(before, after, now.progress).openness
+  if after == :pink and openness > 0.0 { return }
+  for seat in 0..played.lily(rival, :lock).guests.size {
+    pose = pose_at(played, now, rival, seat) else Pose { at: berth(rival), angle: 0.0, scale: 0.0 }
+
+    // At a smaller scale, a beetle covers much less than a pixel.
+    is_in_sight = pose.scale > 0.01
+    if seat < played.lily(rival, :third_wave).guests.size {
+      expect is_in_sight == (openness > 0.0) and not pose.is_flying
+      expect openness < 0.5 or pose.scale > 0.85
+    } else {
+      expect not is_in_sight or (pose.is_flying and now.beat.is_before(:rush))
     }
   }
 }

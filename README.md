@@ -15,7 +15,7 @@ Resizing the window or turning a phone leaves you at the same moment, and Play g
 The ponds and all of their figures are made up, and there's no luck in the result.
 
 - **Energy.** Each lily has a halo of 60 gold tiles. Its heat, from 0 to 10, is how many it burns for each of four waves of beetles.
-- **The catch.** Beetles prefer a flower that's hot, near and not yet crowded. The last wave is too quick to count, and then the petals shut. You can see into your own flower, but a rival's tiles are dimmed and stay where they were last seen until it reopens.
+- **The catch.** Beetles prefer a flower that's hot, near and not yet crowded. The last wave is too quick to count, and in a rival's flower it burrows out of sight. The beetles that were counted before it stay in view until the petals shut over them. You can see into your own flower, but a rival's tiles are dimmed and stay where they were last seen until it reopens.
 - **The lock-in.** Each guest eats one tile at each of six meals, while the tiles last. Before dawn it shivers away one for each degree that its flower is below 26°C.
 - **The last flight.** A lily's guests take turns to head for the near, the middle and the far white flower, each of which costs one more tile than the last. A beetle that gets there scores a point for the lily whose pollen it wears, and one that runs out ditches. Lilies that are level on points share the title.
 
@@ -29,6 +29,7 @@ There are 275 games in all (5 ponds, 5 lilies and 11 heats), so "in every game" 
 | Scrolling back returns each tile | | The picture is worked out from the pick and the scroll position alone. A browser test scrolls down and back, and compares all 300 tiles at each stop. |
 | Changing the window's size never changes the moment | | Browser tests draw sizes and moments, and check the clock, standings and commentary in every frame, the tiles, the scroll position and Play's pace. No real phone has been tried. |
 | No beetle leaves a closed flower | Whatever happens, in any order, a flower's guests don't change unless it's open both before and after. Until it has turned pink, all who came in are still inside. | That your beetles are placed behind the shut petals, in every game, and that a shut rival's aren't drawn. |
+| A rival's full catch isn't shown before the reopening | The standings give no exact count for a rival from the last wave until the reopening. | In every game, from 20:00 until its petals start to part again, a rival's counted beetles are in sight just while it's open, and those of the last wave only as they fly in. |
 | Only dusted beetles score | A flower sheds its pollen before it turns pink, and a beetle only scores by flying the leg that ends at its white flower. | That each of yours scores exactly when it took off with enough tiles, in every game. |
 | The standings follow the night | The running order has each team once, best first. A row's points, and any exact count of beetles, are the simulation's. A rival's count is inexact from the last wave until the reopening, and only then. | What "best" means at each hour, the ranks, the partial counts and the table as it's drawn. |
 | The commentary follows the night | | In every game, the leaders named at each count are those who top the standings, and the suspects named for the sag, the rustles and the heron have the highest readings of the rivals. Other figures are checked in a few games. |

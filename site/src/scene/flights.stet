@@ -5,8 +5,10 @@ import ../rules/game { Game }
 import ../rules/lily { Guest, last_leg }
 import ../rules/playhead { Playhead }
 import ../rules/pond { Team }
+import ../rules/standings { standing }
 import ./geometry { Curve, Point, ease, mix, point, scatter, spiral }
 import ./layout { berth, chamber, fresh_flowers, width }
+import ./petals { petal_share }
 
 const flying_scale = 1.7
 
@@ -18,14 +20,22 @@ const home_splashes = [
 
 const far_splashes = [point(446.0, 332.0), point(700.0, 282.0)]
 
-// A scale of 0 is a beetle that has burrowed out of sight.
+// A scale of 0 is a beetle that has burrowed out of sight, or is behind a rival's petals.
 pub data Pose { at: Point, angle: F64, scale: F64, is_flying: Bool = false }
 
 // This is none until the beetle sets out from the forest.
 pub fn pose_at(game: Game, now: Playhead, team: Team, seat: Int) -> Pose? {
   to = try perch(game, now.beat.next(), team, seat)
   start = 0.4 * scatter(seed(team, seat))
-  share = ease(now.progress, start, start + 0.6)
+
+  // Each beetle moves in its own time, except that the closing petals cover them all together.
+  is_closing = now.beat.next() == :lock
+  share = if is_closing {
+    petal_share(now.progress)
+  } else {
+    ease(now.progress, start, start + 0.6)
+  }
+
   if perch(game, now.beat, team, seat) is some(from) { return fly(from, to, share) }
   if share == 0.0 { none } else { fly(in_forest(now.beat.next(), team, seat), to, share) }
 }
@@ -65,9 +75,8 @@ fn perch(game: Game, moment: Beat, team: Team, seat: Int) -> Pose? {
   place = place_in_crowd(game, moment, team, seat)
   match guest {
     :inside => {
-      is_hidden = moment.hides_catches() and team != game.pick.team
       at = berth(team) + chamber + spiral(seat, 9.2).flattened(0.8)
-      Pose { at, angle, scale: if is_hidden { 0.0 } else { 0.95 } }
+      Pose { at, angle, scale: if is_hidden(game, moment, team, seat) { 0.0 } else { 0.95 } }
     }
     :flying => Pose {
       at: hovering(moment, team, seat, place),
@@ -94,6 +103,13 @@ fn perch(game: Game, moment: Beat, team: Team, seat: Int) -> Pose? {
       scale: 0.8,
     }
   }
+}
+
+// While a catch is secret, an open flower shows just the guests that the standings count, and a
+// shut one shows none.
+fn is_hidden(game: Game, moment: Beat, team: Team, seat: Int) -> Bool {
+  :at_least(counted) = standing(game, team, moment).guests else return false
+  seat >= counted or game.lily(team, moment).bloom.is_closed
 }
 
 // Beetles circle their own flower at take-off, and after that they fly as one swarm.

@@ -18,8 +18,11 @@ table look_of(bloom: Bloom) -> Look {
   :pink  => Look { openness: 1.0, scale: 1.0, colors: pink }
 }
 
+// How far the petals have gone from one bloom to the next. They finish before the beat does.
+pub fn petal_share(progress: F64) -> F64 { stepped(ease(progress, 0.0, 0.7)) }
+
 pub fn look_between(from: Bloom, to: Bloom, progress: F64) -> Look {
-  (before, after, share) = (look_of(from), look_of(to), stepped(ease(progress, 0.0, 0.7)))
+  (before, after, share) = (look_of(from), look_of(to), petal_share(progress))
   Look {
     openness: mix(before.openness, after.openness, share),
     scale: mix(before.scale, after.scale, share),

@@ -14,10 +14,23 @@ Resizing the window or turning a phone leaves you at the same moment, and Play g
 
 The ponds and all of their figures are made up, and there's no luck in the result.
 
-- **Energy.** Each lily has a halo of 60 gold tiles. Its heat, from 0 to 10, is how many it burns for each of four waves of beetles.
-- **The catch.** Beetles prefer a flower that's hot, near and not yet crowded. The last wave is too quick to count, and in a rival's flower it burrows out of sight. The beetles that were counted before it stay in view until the petals shut over them. You can see into your own flower, but a rival's tiles are dimmed and stay where they were last seen until it reopens.
-- **The lock-in.** Each guest eats one tile at each of six meals, while the tiles last. Before dawn it shivers away one for each degree that its flower is below 26°C.
-- **The last flight.** A lily's guests take turns to head for the near, the middle and the far white flower, each of which costs one more tile than the last. A beetle that gets there scores a point for the lily whose pollen it wears, and one that runs out ditches. Lilies that are level on points share the title.
+| Pond | Swarm | Night low | Scent | Crossing | Usual heats |
+|-|-|-|-|-|-|
+| Mirror Lagoon | 55 | 23°C | 3 | 2 | 4, 10, 7, 8, 2 |
+| Cold Snap Reach | 33 | 18°C | 3 | 2 | 3, 10, 5, 9, 2 |
+| Carnival Oxbow | 62 | 25°C | 2 | 3 | 4, 8, 5, 7, 0 |
+| Whisper Creek | 27 | 24°C | 5 | 1 | 5, 8, 6, 7, 4 |
+| Gale Flats | 51 | 22°C | 1 | 3 | 3, 7, 5, 6, 2 |
+
+- **The lilies.** From left to right they're Inter, Dynamo, Real, Sporting and Padfield. Yours plays the heat that you set, from 0 to 10, and each rival plays its usual heat for the pond.
+- **The waves.** A sixth of the swarm, rounded down, comes from the left bank at each of 19:00, 19:30 and 20:00. All the rest come from the right bank in the rush, at 20:40.
+- **Energy.** Each lily has a halo of 60 gold tiles. For each of the four waves it burns as many as its heat, whether or not anyone comes.
+- **A beetle's choice.** Beetles choose one at a time. A flower's appeal is 4, plus its heat times the pond's scent, plus its nearness, which goes from 4 for the flower nearest to the beetle's bank down to 0 for the furthest. A beetle divides each flower's appeal by the number of guests that it would have, counting itself and those of earlier waves, and takes the flower where that comes to most. A tie goes to the flower on the left, even in the rush.
+- **The catch.** The rush is too quick to count, and in a rival's flower it burrows out of sight. The beetles that were counted before it stay in view until the petals shut over them, at 21:15. You can see into your own flower, but a rival's tiles are dimmed and stay where they were last seen until it reopens, at 18:30.
+- **Meals.** There are six, at 22:00, 00:00, 02:00, 06:00, 12:00 and 15:30. At each, every guest eats one tile from the halo. They're served in the order in which they arrived, starting from the first at every meal, so when tiles run short the last to arrive go without.
+- **The cold.** A flower is as warm as the night's low plus its heat. At 04:00, each guest shivers away one tile for each degree that its flower is below 26°C, or all that it has eaten if that's less.
+- **The last flight.** In the order in which they arrived, a lily's guests take turns to head for the near, the middle and the far white flower. The leg to the near one costs the pond's crossing, and each leg after it one tile. A beetle that can pay for all of its legs scores a point for the lily whose pollen it wears. One that can't pay for a leg spends what it has, and ditches there.
+- **Full time.** The tiles that are still in a halo or a beetle are left over. The lily with the most points wins, and lilies that are level share the title.
 
 ## The rules that it keeps
 

@@ -19,11 +19,18 @@ pub type Gold { pub readonly places: List<Place> }
   }
   // No tile floats above its pile.
   claim every place in @places { 0 <= place.slot < height(@places, place.pile) }
+  // No pile has a gap.
+  claim every pile: Pile {
+    every slot in 0..height(@places, pile) { @places.has(Place { pile, slot }) }
+  }
 
 fn height(places: [Place], pile: Pile) -> Int { places.count(place => place.pile == pile) }
 
 pub fn Gold.new() -> Gold {
   claim every place in result.places { place.pile == :store }
+  claim every pile: Pile {
+    result.count(pile) == (if pile == :store { 60 } else { 0 })
+  }
 
   Gold { places: List.filled_by(tiles_per_lily, slot => Place { pile: :store, slot }) }
 }
@@ -37,6 +44,7 @@ pub fn Gold.eaten(self) -> Int { @places.count(place => place.pile is :belly(_))
 fn Gold.move_one(edit self, from: Pile, to: Pile) {
   require from != to
   claim only_moved(old @places, @places, from, to)
+  claim is_transfer(old self, self, min(1, old @count(from)), from, to)
 
   top = Place { pile: from, slot: @count(from) - 1 }
   tile = @places.find(top) else return
@@ -47,8 +55,22 @@ fn Gold.move_one(edit self, from: Pile, to: Pile) {
 pub fn Gold.move(edit self, amount: Int, from: Pile, to: Pile) {
   require from != to
   claim only_moved(old @places, @places, from, to)
+  claim is_transfer(old self, self, min(max(amount, 0), old @count(from)), from, to)
 
-  for _ in 0..amount { @move_one(from, to) }
+  for done in 0..amount {
+    invariant is_transfer(old self, self, min(done, old @count(from)), from, to)
+
+    @move_one(from, to)
+  }
+}
+
+// One pile is lower by `amount`, another is higher by as much, and the rest are as they were.
+pub spec fn is_transfer(before: Gold, after: Gold, amount: Int, from: Pile, to: Pile) -> Bool {
+  after.count(from) == before.count(from) - amount
+    and after.count(to) == before.count(to) + amount
+    and every pile: Pile {
+      pile == from or pile == to or after.count(pile) == before.count(pile)
+    }
 }
 
 spec fn only_moved(before: [Place], after: [Place], from: Pile, to: Pile) -> Bool {

@@ -1,5 +1,6 @@
 // One lily over two nights: its flower, its guests and its gold.
 import ./gold { Gold, Pile }
+import ./rulebook
 
 pub const max_heat = 10
 pub const leg_count = 3
@@ -40,6 +41,8 @@ pub type Lily {
 }
   // Until the flower has reopened pink, every beetle that came in is still there.
   claim @bloom == :pink or every guest in @guests { guest == :inside }
+  // No tile is eaten by a beetle that isn't there.
+  claim every seat: Int { 0 <= seat < @guests.size or @gold.count(:belly(seat)) == 0 }
 
 pub fn Lily.new(heat: Heat) -> Lily { Lily { heat, bloom: :bud, guests: [], gold: Gold() } }
 
@@ -69,6 +72,19 @@ pub fn Lily.play(edit self, event: Event) {
     }
   }
 
+  // Each event moves just the tiles and the beetles that its rule says.
+  claim @heat == old @heat
+  claim match (event, old @bloom) {
+    (:lure(arrivals), :white) =>
+      rulebook.is_burn(old self, self) and @guests.size == old @guests.size + max(arrivals, 0)
+    (:feed, :shut) => rulebook.is_meal(old self, self)
+    (:chill(cost), :shut) => rulebook.is_shiver(old self, self, cost)
+    (:release, :pink) => rulebook.is_take_off(old self, self)
+    (:fly(leg, cost), :pink) => rulebook.is_leg(old self, self, leg, cost)
+    (:finish, :pink) => rulebook.is_finish(old self, self)
+    else => rulebook.is_still(old self, self)
+  }
+
   match (event, @bloom) {
     (:open, :bud) => @bloom = :white
     (:lure(arrivals), :white) => @lure(arrivals)
@@ -92,16 +108,47 @@ fn Lily.lure(edit self, arrivals: Int) {
 
 // The first to arrive are the first to be served.
 fn Lily.feed(edit self) {
-  for seat in 0..@guests.size { @gold.move(1, :store, :belly(seat)) }
+  claim rulebook.is_meal(old self, self)
+
+  for seat in 0..@guests.size {
+    invariant rulebook.has_served(old self, self, min(seat, old @gold.count(:store)))
+
+    @gold.move(1, :store, :belly(seat))
+  }
 }
 
 fn Lily.take_from_bellies(edit self, amount: Int, to: Pile) {
-  for seat in 0..@guests.size { @gold.move(amount, :belly(seat), to) }
+  proved require to is not :belly(_)
+  claim rulebook.have_paid(old self, self, @guests.size, :everyone, amount, to)
+
+  for seat in 0..@guests.size {
+    invariant rulebook.have_paid(old self, self, seat, :everyone, amount, to)
+
+    @gold.move(amount, :belly(seat), to)
+  }
 }
 
 // A beetle that can't pay for the whole leg spends what it has, and comes down in the water.
 fn Lily.fly(edit self, leg: Int, cost: Int) {
+  claim rulebook.is_leg(old self, self, leg, cost)
+
   for seat in 0..@guests.size {
+    invariant rulebook.have_paid(old self, self, seat, :fliers, cost, :flown)
+    invariant @guests.size == old @guests.size
+    invariant every other, guest in old @guests {
+      if other < seat {
+        rulebook.has_flown(
+          guest,
+          @guests[other],
+          other,
+          rulebook.fuel(old self, other) >= cost,
+          leg,
+        )
+      } else {
+        @guests[other] == guest
+      }
+    }
+
     if @guests[seat] != :flying { continue }
     if @gold.count(:belly(seat)) < cost {
       @guests[seat] = :ditched(leg)

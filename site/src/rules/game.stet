@@ -3,6 +3,9 @@
 import ./beat { Beat }
 import ./lily { Event, Heat, Lily }
 import ./pond { Pond, Team }
+import ./rulebook { bloom_at, is_fresh, keeps_timetable }
+
+part consequences
 
 // Even a cold flower has some appeal.
 const least_appeal = 4
@@ -17,8 +20,14 @@ pub fn Pick.heat_of(self, team: Team) -> Heat {
 pub type Game { pub readonly pick: Pick, history: List<List<Lily>> }
   claim @history.size == Team.all.size
   claim every life in @history { life.size == Beat.all.size and keeps_guests_locked_in(life) }
+  // Every lily, backed or not, plays by the rules of this pond at its own heat.
+  claim every team: Team {
+    is_fair(@pick.pond, @pick.heat_of(team), @history[Int(team)])
+  }
 
 pub fn Game.new(pick: Pick) -> Game {
+  claim result.pick == pick
+
   arrivals = share_swarm(pick)
   history = Team.all.map(team => live_through(pick.pond, pick.heat_of(team), arrivals[Int(team)]))
   Game { pick, history }
@@ -48,16 +57,37 @@ spec fn keeps_guests_locked_in(life: [Lily]) -> Bool {
   }
 }
 
+spec fn is_fair(pond: Pond, heat: Heat, life: [Lily]) -> Bool {
+  opaque
+
+  life.size <= Beat.all.size and every at in 0..life.size {
+    life[at].heat == heat and keeps_timetable(pond, Beat.all[at], life[max(at - 1, 0)], life[at])
+  }
+}
+
 fn live_through(pond: Pond, heat: Heat, arrivals: [Int]) -> List<Lily> {
   claim result.size == Beat.all.size and keeps_guests_locked_in(result)
+  claim is_fair(pond, heat, result)
 
   var lily = Lily(heat), life = List<Lily>()
-  for beat in Beat.all {
-    lily.play(event_at(beat, pond, heat, arrivals))
+  for done, beat in Beat.all {
+    invariant life.size == done and is_fair(pond, heat, life) and keeps_guests_locked_in(life)
+    invariant lily.heat == heat and lily.bloom == bloom_at(Beat.all[max(done - 1, 0)])
+    invariant if done == 0 { is_fresh(lily) } else { lily == life[done - 1] }
+
+    play_beat(edit lily, beat, pond, arrivals)
     life.push(lily)
   }
 
   life
+}
+
+fn play_beat(edit lily: Lily, beat: Beat, pond: Pond, arrivals: [Int]) {
+  proved require lily.bloom == bloom_at(beat.previous()) and (beat != :afternoon or is_fresh(lily))
+  claim lily.heat == old lily.heat
+  claim keeps_timetable(pond, beat, old lily, lily) by { cases beat }
+
+  lily.play(event_at(beat, pond, lily.heat, arrivals))
 }
 
 fn event_at(beat: Beat, pond: Pond, heat: Heat, arrivals: [Int]) -> Event {

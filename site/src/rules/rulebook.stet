@@ -1,7 +1,39 @@
 // The rules of "The game" in README.md, for the claims to hold the simulation to. None of this
 // runs. Each rule compares a lily before and after something has happened to it.
+import ./beat { Beat }
 import ./gold { Pile, is_transfer }
-import ./lily { Guest, Lily }
+import ./lily { Bloom, Guest, Lily }
+import ./pond { Pond }
+
+// What each beat does to a lily.
+pub spec fn keeps_timetable(venue: Pond, moment: Beat, before: Lily, after: Lily) -> Bool {
+  after.bloom == bloom_at(moment) and match moment {
+    :afternoon => is_fresh(after)
+    :first_wave | :second_wave | :third_wave | :rush =>
+      is_burn(before, after) and after.guests.size >= before.guests.size
+    :supper | :midnight | :small_hours | :dawn | :noon | :siesta => is_meal(before, after)
+    :chill => is_shiver(before, after, max(0, 26 - venue.low - before.heat))
+    :take_off => is_take_off(before, after)
+    :near_leg => is_leg(before, after, 0, venue.crossing)
+    :middle_leg => is_leg(before, after, 1, 1)
+    :far_leg => is_leg(before, after, 2, 1)
+    :full_time => is_finish(before, after)
+    :sunset | :opening | :lock | :pollen | :reopening => is_still(before, after)
+  }
+}
+
+pub spec fn bloom_at(moment: Beat) -> Bloom {
+  if moment.is_before(:opening) { return :bud }
+  if moment.is_before(:lock) { return :white }
+  if moment.is_before(:pollen) { return :shut }
+  if moment == :pollen { :ripe } else { :pink }
+}
+
+pub spec fn is_fresh(host: Lily) -> Bool {
+  host.guests.is_empty() and every pile: Pile {
+    host.gold.count(pile) == (if pile == :store { 60 } else { 0 })
+  }
+}
 
 pub spec fn fuel(host: Lily, seat: Int) -> Int {
   if 0 <= seat < host.guests.size { host.gold.count(:belly(seat)) } else { 0 }

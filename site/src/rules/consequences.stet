@@ -10,3 +10,91 @@ pub proof fn follows_timetable(game: Game, team: Team, beat: Beat) {
     game.lily(team, beat),
   )
 }
+
+// The halo never runs out during the waves, so the burn tells nothing but the heat.
+pub proof fn burns_four_times_its_heat(game: Game, team: Team) {
+  spec burned = 4 * game.pick.heat_of(team)
+  claim every beat in [Beat.rush, Beat.lock] {
+    every pile: Pile {
+      game.lily(team, beat).gold.count(pile) == match pile {
+        :burned => burned
+        :store => 60 - burned
+        else => 0
+      }
+    }
+  }
+
+  follows_timetable(game, team, :afternoon)
+  follows_timetable(game, team, :sunset)
+  follows_timetable(game, team, :opening)
+  follows_timetable(game, team, :first_wave)
+  follows_timetable(game, team, :second_wave)
+  follows_timetable(game, team, :third_wave)
+  follows_timetable(game, team, :rush)
+  follows_timetable(game, team, :lock)
+}
+
+// The fare is the figure that the team sheet and the commentary quote.
+pub proof fn scores_just_with_its_fare(game: Game, team: Team, seat: Int) {
+  spec start = game.lily(team, :reopening)
+  spec end = game.lily(team, :full_time)
+
+  require 0 <= seat < start.guests.size
+
+  claim end.guests.size == start.guests.size
+  claim if fuel(start, seat) >= game.pick.pond.fare(seat % 3) {
+    end.guests[seat] == :scored
+  } else {
+    end.guests[seat] is :ditched(_)
+  }
+
+  // A beetle never pays more than its fare, and one that ditches has nothing left.
+  claim fuel(game.lily(team, :far_leg), seat)
+    == max(0, fuel(start, seat) - game.pick.pond.fare(seat % 3))
+
+  follows_timetable(game, team, :pollen)
+  follows_timetable(game, team, :reopening)
+  follows_timetable(game, team, :take_off)
+  prove game.lily(team, :take_off).guests[seat] == :flying
+  follows_timetable(game, team, :near_leg)
+  follows_timetable(game, team, :middle_leg)
+  follows_timetable(game, team, :far_leg)
+  follows_timetable(game, team, :full_time)
+}
+
+pub proof fn catch_never_shrinks(game: Game, team: Team, earlier: Beat, later: Beat) {
+  require not later.is_before(earlier)
+  decreases Int(later)
+  claim game.lily(team, earlier).guests.size <= game.lily(team, later).guests.size
+  claim if not earlier.is_before(:rush) {
+    game.lily(team, earlier).guests.size == game.lily(team, later).guests.size
+  }
+
+  if earlier != later {
+    catch_never_shrinks(game, team, earlier, later.previous())
+    follows_timetable(game, team, later)
+  }
+}
+
+pub proof fn points_are_fares_paid(game: Game, team: Team) {
+  spec start = game.lily(team, :reopening)
+  claim game.final_points(team) == range_list(0, start.guests.size)
+    .count(seat => fuel(start, seat) >= game.pick.pond.crossing + seat % 3)
+
+  catch_never_shrinks(game, team, :reopening, :full_time)
+  prove every seat, guest in game.lily(team, :full_time).guests {
+    (guest == :scored) == (fuel(start, seat) >= game.pick.pond.crossing + seat % 3)
+  } by {
+    scores_just_with_its_fare(game, team, seat)
+  }
+}
+
+// However full a flower is, it has no points until a beetle has flown somewhere.
+pub proof fn no_points_before_the_flight(game: Game, team: Team, beat: Beat) {
+  require beat.is_before(:near_leg)
+  claim game.lily(team, beat).points() == 0 and game.lily(team, beat).ditched() == 0
+
+  follows_timetable(game, team, beat)
+  follows_timetable(game, team, :pollen)
+  follows_timetable(game, team, :reopening)
+}

@@ -1,9 +1,10 @@
 // A whole game is worked out at once, from the player's pick and with no luck in it. Scrolling only
 // chooses which moment to look at, so going back can't disturb anything.
 import ./beat { Beat }
+import ./gold { Pile }
 import ./lily { Event, Heat, Lily }
 import ./pond { Pond, Team }
-import ./rulebook { bloom_at, is_fresh, keeps_timetable }
+import ./rulebook { bloom_at, fuel, is_fresh, keeps_timetable }
 
 part consequences
 
@@ -37,6 +38,12 @@ pub fn Game.lily(self, team: Team, beat: Beat) -> read Lily { @history[Int(team)
 
 // The teams with the most points at full time. Several make a draw.
 pub fn Game.champions(self) -> List<Team> {
+  claim every team: Team {
+    result.has(team) == every other: Team { @final_points(other) <= @final_points(team) }
+  }
+
+  claim not result.is_empty()
+
   Team.all.filter(team => Team.all.all(other => @final_points(other) <= @final_points(team)))
 }
 
@@ -45,6 +52,10 @@ pub fn Game.final_points(self, team: Team) -> Int { @lily(team, :full_time).poin
 pub type Outcome = won | drew | lost
 
 pub fn Game.outcome(self) -> Outcome {
+  spec own = @final_points(@pick.team)
+  claim (result == :lost) == any rival: Team { @final_points(rival) > own }
+  claim (result == :won) == every rival: Team { rival == @pick.team or @final_points(rival) < own }
+
   champions = @champions()
   if not champions.has(@pick.team) { :lost } else if champions.size == 1 { :won } else { :drew }
 }

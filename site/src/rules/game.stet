@@ -5,11 +5,9 @@ import ./gold { Pile }
 import ./lily { Event, Heat, Lily }
 import ./pond { Pond, Team }
 import ./rulebook { bloom_at, fuel, is_fresh, keeps_timetable }
+import ./swarm { are_tallies, share_swarm, tally_beats }
 
 part consequences
-
-// Even a cold flower has some appeal.
-const least_appeal = 4
 
 pub data Pick { pond: Pond, team: Team, heat: Heat }
 
@@ -29,8 +27,40 @@ pub type Game { pub readonly pick: Pick, history: List<List<Lily>> }
 pub fn Game.new(pick: Pick) -> Game {
   claim result.pick == pick
 
-  arrivals = share_swarm(pick)
-  history = Team.all.map(team => live_through(pick.pond, pick.heat_of(team), arrivals[Int(team)]))
+  // Each wave is of the right size, and its beetles are in the flowers that they like best.
+  claim every wave in 0..4 {
+    rulebook.is_wave(
+      pick,
+      wave,
+      catches_at(result, tally_beats[wave]),
+      catches_at(result, tally_beats[wave + 1]),
+    )
+  }
+
+  play_out(pick, share_swarm(pick))
+}
+
+spec fn catches_at(game: Game, beat: Beat) -> [Int] {
+  Team.all.map(team => game.lily(team, beat).guests.size)
+}
+
+fn play_out(pick: Pick, tallies: [List<Int>]) -> Game {
+  proved require are_tallies(tallies)
+  claim result.pick == pick
+  claim every at, beat in tally_beats { catches_at(result, beat) == tallies[at] }
+
+  var history = List<List<Lily>>()
+  for done, team in Team.all {
+    invariant history.size == done and every berth, life in history {
+      life.size == Beat.all.size
+        and keeps_guests_locked_in(life)
+        and is_fair(pick.pond, pick.heat_of(Team.all[berth]), life)
+        and every at, beat in tally_beats { life[Int(beat)].guests.size == tallies[at][berth] }
+    }
+
+    history.push(live_through(pick.pond, pick.heat_of(team), tallies.map(catches => catches[done])))
+  }
+
   Game { pick, history }
 }
 
@@ -76,39 +106,57 @@ spec fn is_fair(pond: Pond, heat: Heat, life: [Lily]) -> Bool {
   }
 }
 
-fn live_through(pond: Pond, heat: Heat, arrivals: [Int]) -> List<Lily> {
+spec fn is_growing(counts: [Int]) -> Bool {
+  counts.size == 5
+    and 0 == counts[0]
+    and counts[0] <= counts[1] <= counts[2] <= counts[3] <= counts[4]
+}
+
+// `counts` has the lily's catch at each of the `tally_beats`.
+fn live_through(pond: Pond, heat: Heat, counts: [Int]) -> List<Lily> {
+  proved require is_growing(counts)
   claim result.size == Beat.all.size and keeps_guests_locked_in(result)
   claim is_fair(pond, heat, result)
+  claim every at, beat in tally_beats { result[Int(beat)].guests.size == counts[at] }
 
   var lily = Lily(heat), life = List<Lily>()
   for done, beat in Beat.all {
     invariant life.size == done and is_fair(pond, heat, life) and keeps_guests_locked_in(life)
     invariant lily.heat == heat and lily.bloom == bloom_at(Beat.all[max(done - 1, 0)])
     invariant if done == 0 { is_fresh(lily) } else { lily == life[done - 1] }
+    invariant every at in 0..done { life[at].guests.size == arrived_by(Beat.all[at], counts) }
 
-    play_beat(edit lily, beat, pond, arrivals)
+    play_beat(edit lily, beat, pond, counts)
     life.push(lily)
   }
 
   life
 }
 
-fn play_beat(edit lily: Lily, beat: Beat, pond: Pond, arrivals: [Int]) {
-  proved require lily.bloom == bloom_at(beat.previous()) and (beat != :afternoon or is_fresh(lily))
-  claim lily.heat == old lily.heat
-  claim keeps_timetable(pond, beat, old lily, lily) by { cases beat }
+spec fn arrived_by(beat: Beat, counts: [Int]) -> Int {
+  require counts.size == 5
 
-  lily.play(event_at(beat, pond, lily.heat, arrivals))
+  counts[min(max(Int(beat) - Int(Beat.opening), 0), 4)]
 }
 
-fn event_at(beat: Beat, pond: Pond, heat: Heat, arrivals: [Int]) -> Event {
+fn play_beat(edit lily: Lily, beat: Beat, pond: Pond, counts: [Int]) {
+  proved require is_growing(counts)
+  proved require lily.guests.size == arrived_by(beat.previous(), counts)
+  proved require lily.bloom == bloom_at(beat.previous()) and (beat != :afternoon or is_fresh(lily))
+  claim lily.heat == old lily.heat and lily.guests.size == arrived_by(beat, counts)
+  claim keeps_timetable(pond, beat, old lily, lily) by { cases beat }
+
+  lily.play(event_at(beat, pond, lily.heat, counts))
+}
+
+fn event_at(beat: Beat, pond: Pond, heat: Heat, counts: [Int]) -> Event {
   match beat {
     :afternoon | :sunset => :rest
     :opening => :open
-    :first_wave => :lure(arrivals[0])
-    :second_wave => :lure(arrivals[1])
-    :third_wave => :lure(arrivals[2])
-    :rush => :lure(arrivals[3])
+    :first_wave => :lure(counts[1] - counts[0])
+    :second_wave => :lure(counts[2] - counts[1])
+    :third_wave => :lure(counts[3] - counts[2])
+    :rush => :lure(counts[4] - counts[3])
     :lock => :shut
     :supper | :midnight | :small_hours | :dawn | :noon | :siesta => :feed
     :chill => :chill(pond.shiver_cost(heat))
@@ -120,34 +168,4 @@ fn event_at(beat: Beat, pond: Pond, heat: Heat, arrivals: [Int]) -> Event {
     :far_leg => :fly(2, pond.leg_cost(2))
     :full_time => :finish
   }
-}
-
-// Gives each team's arrivals in each wave. Three small waves come from the left bank, and then the
-// rest of the swarm rushes in from the right.
-fn share_swarm(pick: Pick) -> List<List<Int>> {
-  small_wave = pick.pond.swarm / 6
-  sizes = [small_wave, small_wave, small_wave, pick.pond.swarm - 3 * small_wave]
-  var arrivals = List.filled(Team.all.size, List.filled(sizes.size, 0))
-  for wave, size in sizes {
-    is_rush = wave == sizes.size - 1
-    for _ in 0..size {
-      host = most_tempting(pick, is_rush, arrivals)
-      arrivals[Int(host)][wave] += 1
-    }
-  }
-
-  arrivals
-}
-
-// A beetle likes a flower that's near and fragrant, and shares its appeal with those already there.
-fn most_tempting(pick: Pick, is_from_right: Bool, arrivals: [List<Int>]) -> Team {
-  var best = Team.inter, best_share = 0
-  for berth, team in Team.all {
-    nearness = if is_from_right { berth } else { Team.all.size - 1 - berth }
-    appeal = least_appeal + nearness + pick.heat_of(team) * pick.pond.carry
-    share = appeal * 1000 / (arrivals[berth].sum() + 1)
-    if share > best_share { (best, best_share) = (team, share) }
-  }
-
-  best
 }

@@ -1,9 +1,10 @@
 // The rules of "The game" in README.md, for the claims to hold the simulation to. None of this
 // runs. Each rule compares a lily before and after something has happened to it.
 import ./beat { Beat }
+import ./game { Pick }
 import ./gold { Pile, is_transfer }
 import ./lily { Bloom, Guest, Lily }
-import ./pond { Pond }
+import ./pond { Pond, Team }
 
 // What each beat does to a lily.
 pub spec fn keeps_timetable(venue: Pond, moment: Beat, before: Lily, after: Lily) -> Bool {
@@ -131,4 +132,57 @@ pub spec fn is_finish(before: Lily, after: Lily) -> Bool {
 
 pub spec fn is_still(before: Lily, after: Lily) -> Bool {
   after.gold == before.gold and after.guests == before.guests
+}
+
+// The waves are numbered from 0, and the lists have each team's catch before and after this one.
+pub spec fn is_wave(pick: Pick, wave: Int, before: [Int], after: [Int]) -> Bool {
+  if wave < 3 {
+    is_shared_out(pick, pick.pond.swarm / 6, false, before, after)
+  } else {
+    is_shared_out(pick, pick.pond.swarm - before.sum(), true, before, after)
+  }
+}
+
+// All of a wave has landed, and the last into each flower wouldn't rather be the next into another.
+// Only one sharing is like that, and choosing one at a time leads to it.
+pub spec fn is_shared_out(
+  pick: Pick,
+  size: Int,
+  is_from_right: Bool,
+  before: [Int],
+  after: [Int],
+) -> Bool {
+  before.size == 5
+    and after.size == 5
+    and after.sum() == before.sum() + size
+    and (every at in 0..5 { after[at] >= before[at] })
+    and every host: Team {
+      every other: Team {
+        other == host
+          or after[Int(host)] == before[Int(host)]
+          or is_preferred(pick, is_from_right, host, after[Int(host)], other, after[Int(other)] + 1)
+      }
+    }
+}
+
+// Compares appeal ÷ crowd, with both sides multiplied out. A tie goes to the flower on the left.
+pub spec fn is_preferred(
+  pick: Pick,
+  is_from_right: Bool,
+  host: Team,
+  crowd: Int,
+  other: Team,
+  other_crowd: Int,
+) -> Bool {
+  here = appeal(pick, is_from_right, host) * other_crowd
+  there = appeal(pick, is_from_right, other) * crowd
+  here > there or (here == there and Int(host) < Int(other))
+}
+
+pub spec fn appeal(pick: Pick, is_from_right: Bool, host: Team) -> Int {
+  opaque
+
+  claim result > 0
+
+  4 + pick.heat_of(host) * pick.pond.carry + (if is_from_right { Int(host) } else { 4 - Int(host) })
 }

@@ -1,7 +1,7 @@
 // The rules of "The game" in README.md, for the claims to hold the simulation to. None of this
 // runs. Each rule compares a lily before and after something has happened to it.
 import ./beat { Beat }
-import ./game { Pick }
+import ./game { Game, Pick }
 import ./gold { Pile, is_transfer }
 import ./lily { Bloom, Guest, Lily }
 import ./pond { Pond, Team }
@@ -185,4 +185,13 @@ pub spec fn appeal(pick: Pick, is_from_right: Bool, host: Team) -> Int {
   claim result > 0
 
   4 + pick.heat_of(host) * pick.pond.carry + (if is_from_right { Int(host) } else { 4 - Int(host) })
+}
+
+// A rival's catch is secret after the count at 20:00, until 18:30 on the next day.
+pub spec fn is_secret_at(moment: Beat) -> Bool { 20 * 60 < moment.minutes() < (24 + 18) * 60 + 30 }
+
+pub spec fn count_at_eight(played: Game, team: Team) -> Int {
+  claim Beat.third_wave.minutes() == 20 * 60
+
+  played.lily(team, :third_wave).guests.size
 }

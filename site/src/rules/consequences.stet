@@ -12,26 +12,26 @@ pub proof fn follows_timetable(game: Game, team: Team, beat: Beat) {
 }
 
 // The halo never runs out during the waves, so the burn tells nothing but the heat.
-pub proof fn burns_four_times_its_heat(game: Game, team: Team) {
-  spec burned = 4 * game.pick.heat_of(team)
-  claim every beat in [Beat.rush, Beat.lock] {
-    every pile: Pile {
-      game.lily(team, beat).gold.count(pile) == match pile {
-        :burned => burned
-        :store => 60 - burned
-        else => 0
-      }
+pub proof fn only_burns_at_dusk(game: Game, team: Team, beat: Beat) {
+  require not Beat.lock.is_before(beat)
+  decreases Int(beat)
+
+  spec waves =
+    [Beat.first_wave, :second_wave, :third_wave, :rush].count(wave => not beat.is_before(wave))
+  spec burned = waves * game.pick.heat_of(team)
+  claim every pile: Pile {
+    game.lily(team, beat).gold.count(pile) == match pile {
+      :burned => burned
+      :store => 60 - burned
+      else => 0
     }
   }
 
-  follows_timetable(game, team, :afternoon)
-  follows_timetable(game, team, :sunset)
-  follows_timetable(game, team, :opening)
-  follows_timetable(game, team, :first_wave)
-  follows_timetable(game, team, :second_wave)
-  follows_timetable(game, team, :third_wave)
-  follows_timetable(game, team, :rush)
-  follows_timetable(game, team, :lock)
+  claim game.lily(team, beat).gold.eaten() == 0
+
+  follows_timetable(game, team, beat)
+  follows_timetable(game, team, beat.previous())
+  if beat != :afternoon { only_burns_at_dusk(game, team, beat.previous()) }
 }
 
 // The fare is the figure that the team sheet and the commentary quote.

@@ -1,15 +1,22 @@
 // Where the audience sees the gold. What goes on inside a closed rival only shows once it reopens.
 import ./beat { Beat }
-import ./game { Game }
-import ./gold { Gold }
+import ./game { Game, follows_timetable, only_burns_at_dusk }
+import ./gold { Gold, Pile }
 import ./pond { Team }
+import ./rulebook { look_alike }
 
 pub fn is_sealed(game: Game, team: Team, beat: Beat) -> Bool {
+  claim result == (team != game.pick.team and game.lily(team, beat).bloom is :shut | :ripe) by {
+    follows_timetable(game, team, beat)
+  }
+
   team != game.pick.team and not beat.is_before(:lock) and beat.is_before(:reopening)
 }
 
 // A sealed lily's tiles stay where they were last seen.
 pub fn visible_gold(game: Game, team: Team, beat: Beat) -> read Gold {
+  claim is_sealed(game, team, beat) or result == game.lily(team, beat).gold
+
   game.lily(team, if is_sealed(game, team, beat) { :lock } else { beat }).gold
 }
 
@@ -19,12 +26,28 @@ spec fn total(ledger: Ledger) -> Int {
   ledger.stored + ledger.sealed + ledger.eaten + ledger.charted
 }
 
+spec data Share { stored: Int, sealed: Int, eaten: Int }
+
+// What one team adds to the account. The rest of its 60 tiles are charted.
+spec fn share(game: Game, team: Team, beat: Beat) -> Share {
+  seen = visible_gold(game, team, beat)
+  sealed = if is_sealed(game, team, beat) { seen.count(:store) } else { 0 }
+  Share { stored: seen.count(:store) - sealed, sealed, eaten: seen.eaten() }
+}
+
+spec fn covers(ledger: Ledger, game: Game, teams: [Team], beat: Beat) -> Bool {
+  ledger.stored == teams.sum(team => share(game, team, beat).stored)
+    and ledger.sealed == teams.sum(team => share(game, team, beat).sealed)
+    and ledger.eaten == teams.sum(team => share(game, team, beat).eaten)
+}
+
 pub fn ledger_at(game: Game, beat: Beat) -> Ledger {
   claim total(result) == 300
+  claim covers(result, game, Team.all, beat)
 
   var ledger = Ledger {}
   for done, team in Team.all {
-    invariant total(ledger) == 60 * done
+    invariant total(ledger) == 60 * done and covers(ledger, game, Team.all[..done], beat)
 
     seen = visible_gold(game, team, beat)
     proof gold.every_tile_is_counted_once(seen)
@@ -42,4 +65,39 @@ pub fn ledger_at(game: Game, beat: Beat) -> Ledger {
   }
 
   ledger
+}
+
+// The charts and the halos are drawn from these piles.
+pub proof fn piles_keep_the_secret(one: Game, other: Game, team: Team, beat: Beat) {
+  require look_alike(one, other) and beat.is_before(:reopening)
+  claim every pile: Pile {
+    visible_gold(one, team, beat).count(pile) == visible_gold(other, team, beat).count(pile)
+  }
+
+  claim visible_gold(one, team, beat).eaten() == visible_gold(other, team, beat).eaten()
+
+  if team != one.pick.team {
+    last_seen = if beat.is_before(:lock) { beat } else { Beat.lock }
+    only_burns_at_dusk(one, team, last_seen)
+    only_burns_at_dusk(other, team, last_seen)
+  }
+}
+
+pub proof fn account_keeps_the_secret(one: Game, other: Game, beat: Beat) {
+  require look_alike(one, other) and beat.is_before(:reopening)
+  claim ledger_at(one, beat) == ledger_at(other, beat)
+
+  prove every team: Team { share(one, team, beat) == share(other, team, beat) } by {
+    piles_keep_the_secret(one, other, team, beat)
+  }
+}
+
+pub proof fn all_is_charted_at_full_time(game: Game) {
+  claim ledger_at(game, :full_time) == Ledger { charted: 300 }
+
+  prove every team: Team {
+    share(game, team, :full_time).eaten == 0 and share(game, team, :full_time).stored == 0
+  } by {
+    follows_timetable(game, team, :full_time)
+  }
 }

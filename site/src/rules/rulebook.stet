@@ -195,3 +195,15 @@ pub spec fn count_at_eight(played: Game, team: Team) -> Int {
 
   played.lily(team, :third_wave).guests.size
 }
+
+// Two games that the audience mustn't be able to tell apart before the reopening. They have the
+// same pick, the same counts up to 20:00 and the same night for the backed lily, but each rival may
+// have caught any number in the rush.
+pub spec fn look_alike(one: Game, other: Game) -> Bool {
+  one.pick == other.pick and every moment: Beat {
+    one.lily(one.pick.team, moment) == other.lily(one.pick.team, moment) and every team: Team {
+      moment.minutes() > 20 * 60
+        or one.lily(team, moment).guests.size == other.lily(team, moment).guests.size
+    }
+  }
+}

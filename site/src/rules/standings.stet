@@ -1,8 +1,8 @@
 // The league table, as far as the audience can know it.
 import ./beat { Beat }
-import ./game { Game, catch_never_shrinks }
+import ./game { Game, catch_never_shrinks, no_points_before_the_flight }
 import ./pond { Team }
-import ./rulebook { count_at_eight, is_secret_at }
+import ./rulebook { count_at_eight, is_secret_at, look_alike }
 
 pub type Catch = exactly(Int) | at_least(Int)
 
@@ -80,4 +80,35 @@ pub fn standings_at(game: Game, beat: Beat) -> List<Standing> {
 // The final table and the title can't disagree.
 pub proof fn champions_come_first(game: Game, team: Team) {
   claim (standing(game, team, :full_time).rank == 1) == game.champions().has(team)
+}
+
+pub proof fn standings_keep_the_secret(one: Game, other: Game, beat: Beat) {
+  require look_alike(one, other) and beat.is_before(:reopening)
+  claim running_order(one, beat) == running_order(other, beat)
+  claim standings_at(one, beat) == standings_at(other, beat)
+
+  prove every team: Team { merit(one, team, beat) == merit(other, team, beat) }
+  prove every team: Team { standing(one, team, beat) == standing(other, team, beat) } by {
+    row_keeps_the_secret(one, other, team, beat)
+  }
+
+  permutation_sorted(
+    running_order(one, beat),
+    running_order(other, beat),
+    (a, b) => (-merit(one, a, beat), Int(a)) < (-merit(one, b, beat), Int(b)),
+  )
+}
+
+proof fn row_keeps_the_secret(one: Game, other: Game, team: Team, beat: Beat) {
+  require look_alike(one, other) and beat.is_before(:reopening)
+  require every rival: Team { merit(one, rival, beat) == merit(other, rival, beat) }
+  claim standing(one, team, beat) == standing(other, team, beat)
+
+  no_points_before_the_flight(one, team, beat)
+  no_points_before_the_flight(other, team, beat)
+  count_same(
+    Team.all,
+    rival => merit(one, rival, beat) > merit(one, team, beat),
+    rival => merit(other, rival, beat) > merit(other, team, beat),
+  )
 }

@@ -54,3 +54,19 @@ test "a packed house left underfed loses on the last flight" {
   expect Team.all.map(team => game.final_points(team)) == [7, 1, 10, 5, 6]
   expect game.champions() == [:real]
 }
+
+// Games that go like the pick's own, except that one rival takes all that the four caught in the
+// rush. So each rival's catch is larger in one of them, and smaller in the other three.
+pub fn twins_of(pick: Pick) -> List<Game> {
+  rivals = Team.all.filter(team => team != pick.team)
+  rivals.map(taker => {
+    var tallies = share_swarm(pick)
+    for rival in rivals {
+      uncounted = tallies[4][Int(rival)] - tallies[3][Int(rival)]
+      tallies[4][Int(rival)] -= uncounted
+      tallies[4][Int(taker)] += uncounted
+    }
+
+    play_out(pick, tallies)
+  })
+}

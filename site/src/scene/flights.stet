@@ -8,7 +8,7 @@ import ../rules/pond { Team }
 import ../rules/standings { standing }
 import ./geometry { Curve, Point, ease, mix, point, scatter, spiral }
 import ./layout { berth, chamber, fresh_flowers, width }
-import ./petals { petal_share }
+import ./petals { petal_share, progress_behind_petals }
 
 const flying_scale = 1.7
 
@@ -33,7 +33,7 @@ pub fn pose_at(game: Game, now: Playhead, team: Team, seat: Int) -> Pose? {
   share = if is_closing {
     petal_share(now.progress)
   } else {
-    ease(now.progress, start, start + 0.6)
+    ease(progress_behind_petals(now), start, start + 0.6)
   }
 
   if perch(game, now.beat, team, seat) is some(from) { return fly(from, to, share) }

@@ -1,5 +1,6 @@
 // A flower's shape and color, at any point between one bloom and the next.
 import ../rules/lily { Bloom }
+import ../rules/playhead { Playhead }
 import ./geometry { Curve, ease, mix, point, polar, stepped }
 import ./light { Ramp, ramp }
 import ./mosaic { Mosaic, blade, merged }
@@ -20,6 +21,16 @@ table look_of(bloom: Bloom) -> Look {
 
 // How far the petals have gone from one bloom to the next. They finish before the beat does.
 pub fn petal_share(progress: F64) -> F64 { stepped(ease(progress, 0.0, 0.7)) }
+
+// The petals move in steps, and have taken their first by this far into a beat.
+const first_step = 0.07
+
+// How far the tiles and the beetles are through a beat. At the reopening they wait for the petals,
+// or they would give away a catch that's still shut in.
+pub fn progress_behind_petals(now: Playhead) -> F64 {
+  if now.beat.next() != :reopening { return now.progress }
+  max(0.0, (now.progress - first_step) / (1.0 - first_step))
+}
 
 pub fn look_between(from: Bloom, to: Bloom, progress: F64) -> Look {
   (before, after, share) = (look_of(from), look_of(to), petal_share(progress))

@@ -9,6 +9,7 @@ import ./camera { Camera }
 import ./flights { pose_at }
 import ./geometry { Curve, Point, ease, mix, point, polar, scatter }
 import ./layout { Chart, halo_center }
+import ./petals { progress_behind_petals }
 
 // The edge of the picture only crops the tiles that are still in it.
 pub data Tile { at: Point, angle: F64, size: F64, is_in_picture: Bool = true }
@@ -24,7 +25,7 @@ pub fn tiles_of(game: Game, now: Playhead, lens: Camera, team: Team) -> List<Til
     // The lower slots of a pile fill first, so that nothing lands on thin air.
     filled = before.count(to.pile)
     turn = F64(to.slot - filled + 1) / F64(after.count(to.pile) - filled)
-    share = ease(now.progress, 0.4 * turn, 0.4 * turn + 0.6)
+    share = ease(progress_behind_petals(now), 0.4 * turn, 0.4 * turn + 0.6)
     travel(resting, tile_in(to, game, now, lens, team), share, drift(to, number))
   })
 }

@@ -9,6 +9,10 @@ pub data Call { headline: Text, jacana: Text, caiman: Text, focus: Team? = none 
 pub data Leaders { teams: List<Team>, figure: Int }
 
 pub fn leaders(teams: [Team], measure: fn(Team) -> Int) -> Leaders {
+  claim every team in teams { measure(team) <= result.figure }
+  claim result.teams == teams.filter(team => measure(team) == result.figure)
+  claim not result.teams.is_empty()
+
   figure = teams.map(team => measure(team)).max() else panic("there are no teams to compare")
   Leaders { teams: teams.filter(team => measure(team) == figure), figure }
 }

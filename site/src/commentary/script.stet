@@ -1,6 +1,8 @@
 // What's said at each beat. Every figure and name in it is read from the game.
 import ../rules/beat { Beat }
+import ../rules/clues { read_alike }
 import ../rules/game { Game }
+import ../rules/rulebook { is_secret_at, look_alike }
 import ./call { Call }
 import ./dusk
 import ./flight
@@ -39,4 +41,24 @@ pub table mood_at(beat: Beat) -> Mood {
   :small_hours or :chill or :dawn => :tense
   :noon or :siesta or :pollen     => :frantic
   else                            => :calm
+}
+
+// Before the reopening, all that the commentators know of a rival's catch is the clues so far. That
+// goes for where they send the camera too.
+pub proof fn commentary_keeps_the_secret(one: Game, other: Game, beat: Beat) {
+  require look_alike(one, other) and read_alike(one, other, beat) and is_secret_at(beat)
+  claim call_at(one, beat) == call_at(other, beat)
+
+  match beat {
+    :rush => { prove dusk.rush(one) == dusk.rush(other) }
+    :lock => { prove lock_in.lock(one) == lock_in.lock(other) }
+    :supper => { prove lock_in.supper(one) == lock_in.supper(other) }
+    :midnight => { prove lock_in.waterline(one) == lock_in.waterline(other) }
+    :small_hours => { prove lock_in.hydrophone(one) == lock_in.hydrophone(other) }
+    :chill => { prove lock_in.thermometer(one) == lock_in.thermometer(other) }
+    :dawn => { prove lock_in.breakfast(one) == lock_in.breakfast(other) }
+    :noon => { prove lock_in.chewing(one) == lock_in.chewing(other) }
+    :siesta => { prove lock_in.heron(one) == lock_in.heron(other) }
+    else => { prove lock_in.pollen(one) == lock_in.pollen(other) }
+  }
 }

@@ -34,3 +34,11 @@ pub fn latest_clue(beat: Beat) -> Clue? {
   if not beat.hides_catches() { return none }
   Clue.all.last_where(clue => not beat.is_before(clue.beat))
 }
+
+// Every clue that has been given by this beat reads the same in both games.
+pub spec fn read_alike(one: Game, other: Game, beat: Beat) -> Bool {
+  every clue: Clue {
+    beat.is_before(clue.beat)
+      or every team: Team { clue.reading(one, team) == clue.reading(other, team) }
+  }
+}

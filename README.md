@@ -27,9 +27,11 @@ The ponds and all of their figures are made up, and there's no luck in the resul
 - **Energy.** Each lily has a halo of 60 gold tiles. For each of the four waves it burns as many as its heat, whether or not anyone comes.
 - **A beetle's choice.** Beetles choose one at a time. A flower's appeal is 4, plus its heat times the pond's scent, plus its nearness, which goes from 4 for the flower nearest to the beetle's bank down to 0 for the furthest. A beetle divides each flower's appeal by the number of guests that it would have, counting itself and those of earlier waves, and takes the flower where that comes to most. A tie goes to the flower on the left, even in the rush.
 - **The catch.** The rush is too quick to count, and in a rival's flower it burrows out of sight. The beetles that were counted before it stay in view until the petals shut over them, at 21:15. You can see into your own flower, but a rival's tiles are dimmed and stay where they were last seen until it reopens, at 18:30.
+- **The clues.** Five readings hint at what's inside each flower. The sag, at 00:00, is 2 mm for each guest plus up to 6. The rustles, at 02:00, are 6 for each guest plus up to 29. The thermometer, at 04:00, is exact. The chews, at 12:00, are 8 to 12 for each tile of that meal. The heron's stare, at 15:30, is a second for each guest plus 2 to 21. The errors are the same at every visit.
 - **Meals.** There are six, at 22:00, 00:00, 02:00, 06:00, 12:00 and 15:30. At each, every guest eats one tile from the halo. They're served in the order in which they arrived, starting from the first at every meal, so when tiles run short the last to arrive go without.
 - **The cold.** A flower is as warm as the night's low plus its heat. At 04:00, each guest shivers away one tile for each degree that its flower is below 26°C, or all that it has eaten if that's less.
 - **The last flight.** In the order in which they arrived, a lily's guests take turns to head for the near, the middle and the far white flower. The leg to the near one costs the pond's crossing, and each leg after it one tile. A beetle that can pay for all of its legs scores a point for the lily whose pollen it wears. One that can't pay for a leg spends what it has, and ditches there.
+- **The standings.** They go by beetles caught, and from 19:15 on the second night by points. From the rush until the reopening they go by the count at 20:00, even for your lily, and give no ranks. Teams that are level share a rank, and are listed from left to right.
 - **Full time.** The tiles that are still in a halo or a beetle are left over. The lily with the most points wins, and lilies that are level share the title.
 
 ## The rules that it keeps

@@ -1,4 +1,6 @@
 import test_tabs { BrowserTab, css, open_tab }
+import ../rules/clues { Clue }
+import ../rules/picks { every_pick }
 import ../viewer { skip_to, words }
 
 fn rows(tab: BrowserTab) -> List<Text> {
@@ -40,4 +42,43 @@ test "the standings follow the night, forward and back" with test_tabs {
     "? | Inter | 4 | 27°C | 4 + ? | 0",
     "? | Padfield | 2 | 25°C | 2 + ? | 0",
   ]
+}
+
+// The fourth column's title, and a team's entry in it. Until the reopening, these go by nothing but
+// the heat and the clues.
+fn due_detail(played: Game, team: Team, moment: Beat) -> (Text, Text) {
+  (heat, host) = (played.pick.heat_of(team), played.lily(team, moment))
+  match moment {
+    :afternoon | :sunset | :opening => ("Burned", "0")
+    :first_wave => ("Burned", "{heat}")
+    :second_wave => ("Burned", "{2 * heat}")
+    :third_wave => ("Burned", "{3 * heat}")
+    :rush | :lock | :supper => ("Burned", "{4 * heat}")
+    :midnight => ("Sag", "{Clue.waterline.reading(played, team)} mm")
+    :small_hours => ("Rustles", "{Clue.hydrophone.reading(played, team)}/min")
+    :chill | :dawn => ("Inside", "{played.pick.pond.low + heat}°C")
+    :noon => ("Chews", "{Clue.chewing.reading(played, team)}/min")
+    :siesta | :pollen => ("Stare", "{Clue.heron.reading(played, team)} s")
+    :reopening | :take_off => ("Fuel", "{host.gold.eaten()}")
+    :near_leg | :middle_leg | :far_leg | :full_time => ("Ditched", "{host.ditched()}")
+  }
+}
+
+test "in every game, each line of the table says what may be known at that beat, and no more" {
+  for pick in every_pick() {
+    played = Game(pick)
+    for moment in Beat.all {
+      for row in standings_at(played, moment) {
+        (line, host) = (line_for(row, played, moment), played.lily(row.team, moment))
+        expect (line.team, line.heat, line.points) == (row.team, host.heat, host.points())
+        expect line.rank.to_int() == row.rank and (line.rank == "?") == moment.hides_catches()
+        expect (detail_title(moment), line.detail) == due_detail(played, row.team, moment)
+        if moment.hides_catches() and row.team != pick.team {
+          expect line.guests == "{played.lily(row.team, :third_wave).guests.size} + ?"
+        } else {
+          expect line.guests == "{host.guests.size}"
+        }
+      }
+    }
+  }
 }

@@ -25,3 +25,32 @@ test "silence at noon always means an empty larder, unless the player drew nobod
     }
   }
 }
+
+test "in every game, each reading is within its error of what's inside" {
+  for pick in every_pick() {
+    played = Game(pick)
+    for team in Team.all {
+      guests = played.lily(team, :lock).guests.size
+      eating = min(guests, played.lily(team, :dawn).gold.count(:store))
+      expect 0 <= Clue.waterline.reading(played, team) - 2 * guests <= 6
+      expect 0 <= Clue.hydrophone.reading(played, team) - 6 * guests <= 29
+      expect Clue.thermometer.reading(played, team) == pick.pond.low + pick.heat_of(team)
+      expect 8 * eating <= Clue.chewing.reading(played, team) <= 12 * eating
+      expect 2 <= Clue.heron.reading(played, team) - guests <= 21
+    }
+  }
+}
+
+test "a clue only hints, since the same reading can come from different catches" {
+  for clue in Clue.all {
+    var seen = Set<(Int, Int)>()
+    for pick in every_pick() {
+      played = Game(pick)
+      for team in Team.all {
+        _ = seen.add((clue.reading(played, team), played.lily(team, :lock).guests.size))
+      }
+    }
+
+    expect seen.any(one => one.0 > 0 and seen.any(other => one.0 == other.0 and one.1 != other.1))
+  }
+}

@@ -52,8 +52,6 @@ pub proof fn scores_just_with_its_fare(game: Game, team: Team, seat: Int) {
   claim fuel(game.lily(team, :far_leg), seat)
     == max(0, fuel(start, seat) - game.pick.pond.fare(seat % 3))
 
-  follows_timetable(game, team, :pollen)
-  follows_timetable(game, team, :reopening)
   follows_timetable(game, team, :take_off)
   prove game.lily(team, :take_off).guests[seat] == :flying
   follows_timetable(game, team, :near_leg)
@@ -96,5 +94,4 @@ pub proof fn no_points_before_the_flight(game: Game, team: Team, beat: Beat) {
 
   follows_timetable(game, team, beat)
   follows_timetable(game, team, :pollen)
-  follows_timetable(game, team, :reopening)
 }

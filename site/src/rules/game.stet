@@ -144,7 +144,7 @@ fn play_beat(edit lily: Lily, beat: Beat, pond: Pond, counts: [Int]) {
   proved require lily.guests.size == arrived_by(beat.previous(), counts)
   proved require lily.bloom == bloom_at(beat.previous()) and (beat != :afternoon or is_fresh(lily))
   claim lily.heat == old lily.heat and lily.guests.size == arrived_by(beat, counts)
-  claim keeps_timetable(pond, beat, old lily, lily) by { cases beat }
+  claim keeps_timetable(pond, beat, old lily, lily)
 
   lily.play(event_at(beat, pond, lily.heat, counts))
 }

@@ -50,6 +50,8 @@ pub fn ledger_at(game: Game, beat: Beat) -> Ledger {
     invariant total(ledger) == 60 * done and covers(ledger, game, Team.all[..done], beat)
 
     seen = visible_gold(game, team, beat)
+
+    // The piles that are added up below have all 60 of this lily's tiles between them.
     proof gold.every_tile_is_counted_once(seen)
     if is_sealed(game, team, beat) {
       ledger.sealed += seen.count(:store)

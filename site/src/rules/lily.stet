@@ -134,7 +134,6 @@ fn Lily.fly(edit self, leg: Int, cost: Int) {
 
   for seat in 0..@guests.size {
     invariant rulebook.have_paid(old self, self, seat, :fliers, cost, :flown)
-    invariant @guests.size == old @guests.size
     invariant every other, guest in old @guests {
       if other < seat {
         rulebook.has_flown(

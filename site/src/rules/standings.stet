@@ -106,9 +106,4 @@ proof fn row_keeps_the_secret(one: Game, other: Game, team: Team, beat: Beat) {
 
   no_points_before_the_flight(one, team, beat)
   no_points_before_the_flight(other, team, beat)
-  count_same(
-    Team.all,
-    rival => merit(one, rival, beat) > merit(one, team, beat),
-    rival => merit(other, rival, beat) > merit(other, team, beat),
-  )
 }

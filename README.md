@@ -10,6 +10,8 @@ Resizing the window or turning a phone leaves you at the same moment, and Play g
     stet prove          # proves the claims
     stet test           # runs the tests, some of them in Chromium
 
+One slow test, which scrolls through all 275 games and back, only runs with `stet test --browser --only 275`.
+
 ## The game
 
 The ponds and all of their figures are made up, and there's no luck in the result.
@@ -36,26 +38,34 @@ The ponds and all of their figures are made up, and there's no luck in the resul
 
 ## The rules that it keeps
 
-There are 275 games in all (5 ponds, 5 lilies and 11 heats), so "in every game" below means that a test plays each one.
+There are 275 games in all (5 ponds, 5 lilies and 11 heats), so "in every game" below means that a test plays each one. What's proved holds for all five lilies, backed or not.
 
 | Rule | Proved | Only tested |
 |-|-|-|
-| Every gold tile is accounted for | A lily always has 60 tiles, no two in one place and none above the top of its pile. The parts of the account always add up to 300. | That the right number of tiles moves, that 300 are drawn, and that each stack matches its label. |
-| Scrolling back returns each tile | | The picture is worked out from the pick and the scroll position alone. A browser test scrolls down and back, and compares all 300 tiles at each stop. |
+| Every gold tile is accounted for | A lily always has 60 tiles, with no two in one place and no gap in a pile. Each burn, meal, shiver and leg of the flight comes at its point in the night, and moves just the number of tiles given above, to or from the right beetles. Nothing else moves any until full time. The parts of the account always add up to 300, and at full time all 300 are charted. | In every game and at every beat, that 300 are drawn, that each stack matches its label, and that the label is right. |
+| Beetles choose the most tempting flower | Each wave has its size. After it, the last of it into each flower wouldn't rather be the next into another, and ties have gone to the left. | In every game, that this is where they get to by choosing one at a time. |
+| Scrolling back returns each tile | | The picture is worked out from the pick and the scroll position alone. A browser test scrolls to full time and back, and compares all 300 tiles, the labels, the standings and the commentary at six stops. It plays 25 games, which have each lily on each pond, and every heat. All 275 are only played on request. |
 | Changing the window's size never changes the moment | | Browser tests draw sizes and moments, and check the clock, standings and commentary in every frame, the tiles, the scroll position and Play's pace. No real phone has been tried. |
 | No beetle leaves a closed flower | Whatever happens, in any order, a flower's guests don't change unless it's open both before and after. Until it has turned pink, all who came in are still inside. | That your beetles are placed behind the shut petals, in every game, and that a shut rival's aren't drawn. |
-| A rival's full catch isn't shown before the reopening | The standings give no exact count for a rival from the last wave until the reopening. | In every game, from 20:00 until its petals start to part again, a rival's counted beetles are in sight just while it's open, and those of the last wave only as they fly in. |
-| Only dusted beetles score | A flower sheds its pollen before it turns pink, and a beetle only scores by flying the leg that ends at its white flower. | That each of yours scores exactly when it took off with enough tiles, in every game. |
-| The standings follow the night | The running order has each team once, best first. A row's points, and any exact count of beetles, are the simulation's. A rival's count is inexact from the last wave until the reopening, and only then. | What "best" means at each hour, the ranks, the partial counts and the table as it's drawn. |
-| The commentary follows the night | | In every game, the leaders named at each count are those who top the standings, and the suspects named for the sag, the rustles and the heron have the highest readings of the rivals. Other figures are checked in a few games. |
+| A rival's full catch isn't shown before the reopening | Take two games that differ only in what the rivals caught in the rush. From then until the reopening, they have the same account, the same number of tiles in each pile on show, and the same standings in the same order. If the clues so far read the same, they have the same commentary too. | In every game, that the charts, the tiles, the beetles and the scent are drawn just as in four such games, from 20:40 until the petals start to part. That the captions and the table add nothing but the heat and the clues. That a rival's counted beetles are in sight just while it's open, and those of the rush only as they fly in. |
+| Only dusted beetles score, and only if they're fed | A flower sheds its pollen before it turns pink, and nobody has a point before the last flight. A beetle scores if it sets out with the tiles for all of its legs, and ditches if not. A lily's points are the number that score, and the title goes to just those with the most. | In every game, the match report's figures, winners and advice. |
+| The standings follow the night | The running order has each team once, in the order given above and with the right rank. A row's points, its ditched beetles and any exact count are the simulation's. A rival's count is inexact from the rush until the reopening, and only then. The 9 in "9 + ?" is its count at 20:00, and no more than its catch. Those ranked first at full time are the champions. | In every game, the text of each line. In a few, the table as the browser draws it. |
+| The commentary follows the night | Whatever it compares the teams by, the leaders that it finds are just those with the highest figure. | In every game and at every beat, each number that's given in figures and each team that's named, whether a lead is kept, taken or shared, and that the clues are within their errors. The rest of the wording is checked in a few games. |
 | No heat wins on every pond | | By playing every game: each lily at each heat loses somewhere, and each lily can win each pond outright. |
+
+Where the proofs stop:
+
+- They're about the simulation and what's worked out from it. Nothing is proved of the picture, the markup or the scrolling, or that the page hands them the right game and moment.
+- They take as given the ponds' figures, the heat that each lily plays and the hours of the timetable. A plain model of "The game" checks those, along with every pile and beetle, in every game.
+- They don't say that the code never panics, though every game is played without one. No rule above rests on a check at run time.
+- Comparing two games wouldn't notice code that replayed the pick to learn a catch. The tests of each figure would notice it being shown. Nor is the secret safe from a viewer who counts the rush as it flies in, or works it out from the rules.
 
 ## The code
 
 It's all in site/src.
 
-- rules/ is the simulation, and what the audience may know of it. It has all of the claims, and no vars or views.
-- commentary/ turns a game into words.
+- rules/ is the simulation, and what the audience may know of it. It has no vars or views. rulebook.stet states "The game" for the claims, and model.tests states it again for the tests, so a change of rule goes in both.
+- commentary/ turns a game into words. It has the only claims outside rules/.
 - scene/ cuts the mosaic and draws it. It keeps no state.
 - panels/ has the HTML round the picture.
 - league.stet holds the pick, and scrolling.stet the time.

@@ -1,5 +1,5 @@
 import test_tabs { css, open_tab, wait }
-import ../viewer { skip_to, words }
+import ../viewer { skip_to, turn_wheel, words }
 
 with test_tabs
 
@@ -61,4 +61,23 @@ test "the button scrolls into dusk" {
   tab.click("Scroll into dusk")
   wait(7s)
   expect words(tab, ".clock") == "18:00"
+}
+
+test "the down arrow doesn't change the heat in the middle of the night" {
+  set_time_limit(120s)
+  tab = open_tab("/")
+  tab.press_in("Heat", "right")
+  turn_wheel(tab, 6000.0)
+  tab.press("down")
+  wait(1s)
+  expect tab.address() == "/?pond=mirror&lily=real&heat=6"
+}
+
+test "Tab from the time slider doesn't throw the night away" {
+  set_time_limit(120s)
+  tab = open_tab("/")
+  skip_to(tab, :dawn)
+  tab.press_in("Time", "tab")
+  wait(1s)
+  expect words(tab, ".clock") == "06:00"
 }

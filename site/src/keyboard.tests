@@ -1,0 +1,56 @@
+import random
+import test_tabs { BrowserTab, css, open_tab, wait }
+import ./rules/beat { Beat }
+import ./viewer { skip_to, turn_wheel, words }
+
+with test_tabs
+
+const scrolling_keys: List<Text> = [
+  "down", "up", "pagedown", "pageup", "space", "shift+space", "end", "home",
+]
+
+fn press(tab: BrowserTab, key: Str) {
+  tab.press(key)
+  wait(100ms)
+}
+
+test "once the night has begun, no key changes the pick, wherever the focus was left" {
+  set_time_limit(180s)
+  tab = open_tab("/")
+  tab.set_frame_rate(10)
+  var rng = random.new(1)
+  for control in ["Mirror Lagoon", "Real Victoria", "Heat", "Scroll into dusk"] {
+    for key in scrolling_keys + ["left", "right"] {
+      skip_to(tab, :afternoon)
+      tab.focus(control)
+      turn_wheel(tab, F64(900 + rng.below(12_000)))
+      press(tab, key)
+      expect tab.address() == "/"
+    }
+  }
+}
+
+test "at any beat of the night, Tab goes round the page and back without leaving that beat" {
+  set_time_limit(180s)
+  (width, height) = each((1280, 800), (390, 844))
+  tab = open_tab("/")
+  tab.resize(width, height)
+  tab.set_frame_rate(10)
+  for moment in Beat.all[1..] {
+    skip_to(tab, moment)
+    stops = tab.count(css("button, [tabindex]"))
+    for key in List.filled(stops, "tab") + List.filled(stops, "shift+tab") {
+      press(tab, key)
+      expect tab.value("Time") == "{Int(moment)}"
+    }
+  }
+}
+
+test "the keyboard alone can reach the report, replay a heat and change it" {
+  set_time_limit(120s)
+  tab = open_tab("/")
+  for key in ["tab", "tab", "end", "tab", "tab"] { press(tab, key) }
+  expect tab.is_focused("Heat 0: 2 points from 3 beetles")
+  for key in ["enter", "tab", "tab", "tab", "right"] { press(tab, key) }
+  expect words(tab, ".clock") == "17:00" and tab.value("Heat") == "1"
+}

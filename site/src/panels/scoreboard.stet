@@ -20,7 +20,8 @@ pub view Scoreboard(game: Game, beat: Beat) {
 
   <div class="scoreboard">
     <header><h2>"Standings"</h2><p class="basis">{basis(beat)}</p></header>
-    <data_table.Table table={@table} label="Standings" cards={false}>
+    // It never has to scroll, and a Tab stop here would turn the clock back to center it.
+    <data_table.Table table={@table} label="Standings" cards={false} tabindex="-1">
       view cell(line, field) {
         if field == "team" {
           <span

@@ -7,8 +7,10 @@ import ../rules/lily { max_heat }
 import ../rules/pond { Pond, Team }
 import ../scrolling
 
+// By sunset it has scrolled out of sight. If it could still have the focus, a key would change the
+// pick unseen, or scroll the night away to show it.
 pub view TeamSheet() {
-  <section class="chapter-page sheet">
+  <section class="chapter-page sheet" inert={scrolling.reported != :afternoon}>
     <header>
       <h1 id="title" tabindex="-1"><small>"The Overnight "</small>"Lily League"</h1>
       <p>

@@ -54,3 +54,13 @@ test "the keyboard alone can reach the report, replay a heat and change it" {
   for key in ["enter", "tab", "tab", "tab", "right"] { press(tab, key) }
   expect words(tab, ".clock") == "17:00" and tab.value("Heat") == "1"
 }
+
+test "Home stops Play, even if the page hasn't moved" {
+  set_time_limit(120s)
+  tab = open_tab("/")
+  tab.set_frame_rate(4)
+  tab.click("Play")
+  tab.press("home")
+  wait(7s)
+  expect words(tab, ".clock") == "17:00"
+}

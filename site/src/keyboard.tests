@@ -64,3 +64,28 @@ test "Home stops Play, even if the page hasn't moved" {
   wait(7s)
   expect words(tab, ".clock") == "17:00"
 }
+
+// A smooth scroll hasn't moved the page by Play's next frame. The tests' browser doesn't scroll
+// smoothly, so Meta is held to keep the page still.
+test "every scrolling key takes over from Play before the page has moved, and Tab doesn't" {
+  set_time_limit(120s)
+  tab = open_tab("/")
+  tab.set_frame_rate(10)
+  for key in scrolling_keys.map(key => "meta+{key}") + ["tab"] {
+    skip_to(tab, :small_hours)
+    tab.click("Play")
+    tab.click(css(".mosaic"))
+    press(tab, key)
+    expect tab.is_visible("Pause") == (key == "tab")
+  }
+}
+
+test "the keys that press Play's button start it and stop it" {
+  set_time_limit(120s)
+  tab = open_tab("/")
+  for key in ["space", "shift+space", "enter"] {
+    tab.press_in("Play", key)
+    tab.press_in("Pause", key)
+    expect tab.is_visible("Play")
+  }
+}

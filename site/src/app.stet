@@ -15,7 +15,7 @@ import ./scrolling
 const config = site.Config { base: "./", render: :in_browser }
 
 view Page() {
-  <main class="league dark">
+  <main class="league dark" on.keydown={scrolling.give_way_to_key(event.key)}>
     <div class="stage">
       <div class="screen">
         <Transport/>

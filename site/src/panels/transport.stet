@@ -11,6 +11,8 @@ pub view Transport() {
     <button
       class="small"
       on.click={if scrolling.is_playing { scrolling.pause() } else { scrolling.start_playing() }}
+      // Here Space presses the button, and mustn't also count as scrolling.
+      on.keydown={if event.key == " " { event.stop_propagation() }}
     >
       if scrolling.is_playing {
         <Icon name={icons.pause}/>"Pause"

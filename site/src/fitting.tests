@@ -1,4 +1,9 @@
-import test_tabs { BoundingBox, css, open_tab, wait }
+import random
+import test_tabs { BoundingBox, BrowserTab, css, open_tab, wait }
+import ./commentary/script { call_at }
+import ./rules/beat { Beat }
+import ./rules/game { Game }
+import ./rules/picks { every_pick }
 import ./viewer { skip_to }
 
 with test_tabs
@@ -13,4 +18,53 @@ test "the winner is called in full on a short phone, and in a square window" {
   skip_to(tab, :full_time)
   wait(1s)
   expect bottom(tab.bounding_box(css(".latest .jacana"))) <= bottom(tab.bounding_box(css(".feed")))
+}
+
+// The smallest window that README.md promises, the tightest shapes, and some drawn ones. Each comes
+// both ways up.
+fn window_sizes(seed: Int, drawn: Int) -> List<(Int, Int)> {
+  var rng = random.new(seed)
+  var sizes: List<(Int, Int)> = [(320, 550), (550, 551), (640, 576), (1024, 1025)]
+  for _ in 0..drawn { sizes.push((320 + rng.below(600), 550 + rng.below(600))) }
+
+  sizes.flat_map(size => [size, (size.1, size.0)])
+}
+
+fn resize(tab: BrowserTab, width: Int, height: Int) -> BoundingBox {
+  tab.resize(width, height)
+  wait(100ms)
+  BoundingBox { x: 0.0, y: 0.0, width: F64(width), height: F64(height) }
+}
+
+// The scroll bar stops at whole pixels, so an edge may be out by part of one.
+fn holds(outer: BoundingBox, inner: BoundingBox) -> Bool {
+  outer.x - 1.0 < inner.x
+    and outer.y - 1.0 < inner.y
+    and inner.x + inner.width < outer.x + outer.width + 1.0
+    and bottom(inner) < bottom(outer) + 1.0
+}
+
+fn call_length(played: Game, moment: Beat) -> Int {
+  said = call_at(played, moment)
+  said.headline.size + said.jacana.size + said.caiman.size
+}
+
+test "at any size, the standings and the longest call of each beat are shown in full" {
+  set_time_limit(300s)
+  games = every_pick().map(pick => Game(pick))
+  tab = open_tab("/")
+  tab.set_frame_rate(10)
+  tab.set_reduced_motion(true)
+  for moment in Beat.all[1..] {
+    pick = (games.max_by(played => call_length(played, moment)) else panic("there's no game")).pick
+    tab.visit("/?pond={pick.pond.name}&lily={pick.team.name}&heat={pick.heat}")
+    skip_to(tab, moment)
+    for (width, height) in window_sizes(Int(moment), 2) {
+      window = resize(tab, width, height)
+      (booth, feed) = (tab.bounding_box(css("#booth")), tab.bounding_box(css(".feed")))
+      expect holds(window, booth) and holds(booth, feed)
+      expect holds(booth, tab.bounding_box(css(".scoreboard table")))
+      expect holds(feed, tab.bounding_box(css(".latest")))
+    }
+  }
 }

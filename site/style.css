@@ -27,6 +27,9 @@
   --covered: 0px;
   --mosaic-ratio: 1.379;
 
+  /* What the stage has to leave for the standings and the longest call. */
+  --least-booth: 26rem;
+
   display: grid;
   grid-template-columns: clamp(23.5rem, 29vw, 30rem) minmax(0, 1fr);
   grid-template-areas: "story stage";
@@ -72,11 +75,18 @@ h1, h2, h3 { font-family: var(--font-heading); }
   padding-top: clamp(0.3rem, (100svh - var(--covered) - 36rem) / 6, 4rem);
 }
 
+/* The standings and the commentary are set smaller at these sizes. */
+@media (width < 40rem), (height < 36rem), (orientation: portrait) and (height < 64rem) {
+  .league { --least-booth: 19rem; }
+  #booth > button { height: 1.75rem; min-height: 0; margin-bottom: 0.25rem; padding-block: 0; }
+}
+
 @media (orientation: portrait) {
   .league {
     --transport-height: 2.6rem;
     --ledger-height: 1.8rem;
-    --covered: min(60svh, 100vw / var(--mosaic-ratio) + var(--transport-height) + var(--ledger-height));
+    --full-stage: calc(100vw / var(--mosaic-ratio) + var(--transport-height) + var(--ledger-height));
+    --covered: min(var(--full-stage), clamp(40svh, 100svh - var(--least-booth), 60svh));
   }
 
   .league { display: block; }

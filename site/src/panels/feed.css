@@ -1,11 +1,12 @@
 .feed {
+  --call-padding: 0.9rem;
   flex: 1;
   min-height: 0;
   overflow: clip;
-  mask-image: linear-gradient(to top, transparent, black 1.5rem);
+  mask-image: linear-gradient(to top, transparent, black var(--call-padding));
 }
 
-article { padding-block: 0.9rem; border-top: 1px solid var(--border); opacity: 0.62; }
+article { padding-block: var(--call-padding); border-top: 1px solid var(--border); opacity: 0.62; }
 article.latest { border-top: 0; opacity: 1; animation: arrive 0.35s ease-out; }
 h3, p { display: grid; grid-template-columns: 3.8rem 1fr; align-items: baseline; margin: 0; }
 h3 { font-size: 1.35rem; line-height: 1.15; }
@@ -28,8 +29,9 @@ time { font-size: 0.8rem; color: var(--muted-foreground); }
   article.latest, .mood-frantic.latest h3 span { animation: none; }
 }
 
-@media (width < 40rem), (height < 36rem) {
-  article { padding-block: 0.5rem; font-size: 0.85rem; }
+@media (width < 40rem), (height < 36rem), (orientation: portrait) and (height < 64rem) {
+  .feed { --call-padding: 0.5rem; }
+  article { font-size: 0.85rem; }
   h3 { font-size: 1.1rem; }
   p { margin-top: 0.25rem; line-height: 1.3; }
 }

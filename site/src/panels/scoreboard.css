@@ -10,7 +10,7 @@ h2 { margin: 0; font-size: 1.35rem; }
 .name { font-weight: 700; }
 .backed::after { content: " ★" / " (your lily)"; }
 
-@media (width < 40rem), (height < 36rem) {
+@media (width < 40rem), (height < 36rem), (orientation: portrait) and (height < 64rem) {
   header, .scoreboard { margin-bottom: 0; }
   h2, .basis { font-size: 0.85rem; }
   .scoreboard :global(:is(th, td)) { padding-block: 0; font-size: 0.75rem; line-height: 1.5; }

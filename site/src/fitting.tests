@@ -68,3 +68,12 @@ test "at any size, the standings and the longest call of each beat are shown in 
     }
   }
 }
+
+test "a small phone on its side still has a time slider" {
+  set_time_limit(120s)
+  tab = open_tab("/")
+  _ = resize(tab, 667, 375)
+  expect tab.bounding_box("Time").width >= 44.0
+  _ = resize(tab, 568, 320)
+  expect tab.bounding_box("Time").width >= 44.0 and not tab.overflows_horizontally(css("html"))
+}

@@ -77,3 +77,22 @@ test "a small phone on its side still has a time slider" {
   _ = resize(tab, 568, 320)
   expect tab.bounding_box("Time").width >= 44.0 and not tab.overflows_horizontally(css("html"))
 }
+
+test "at any size, nothing runs off the side, and each control is wide enough for a finger" {
+  set_time_limit(180s)
+  tab = open_tab("/?pond=frost&lily=sporting")
+  tab.set_frame_rate(10)
+  for moment in [Beat.afternoon, :small_hours, :full_time] {
+    skip_to(tab, moment)
+    for (width, height) in window_sizes(Int(moment), 6) {
+      window = resize(tab, width, height)
+      expect not tab.overflows_horizontally(css("html, .transport, .story, .scoreboard div"))
+      expect holds(window, tab.bounding_box(css(".screen")))
+
+      // The report's columns are tall instead.
+      for control in tab.bounding_boxes(css("input, button:not(.option)")) {
+        expect control.width >= 44.0
+      }
+    }
+  }
+}

@@ -31,7 +31,7 @@
   --least-booth: 26rem;
 
   display: grid;
-  grid-template-columns: clamp(23.5rem, 29vw, 30rem) minmax(0, 1fr);
+  grid-template-columns: clamp(min(23.5rem, 57vw), 29vw, 30rem) minmax(0, 1fr);
   grid-template-areas: "story stage";
   background: var(--background);
 }

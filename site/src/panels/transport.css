@@ -15,3 +15,7 @@ input { flex: 1; min-width: 0; }
   .clock { font-size: 1rem; }
   .venue { display: none; }
 }
+
+@container (width < 21rem) {
+  .chapter { display: none; }
+}

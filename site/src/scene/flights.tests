@@ -50,6 +50,15 @@ fn expect_only_counted_guests(played: Game, now: Playhead, rival: Team) {
   }
 }
 
+test "Dynamo isn't empty when its pink petals have nearly opened" {
+  played = Game(game.Pick { pond: :mirror, team: :real, heat: 5 })
+  now = Playhead { beat: :pollen, progress: 0.5 }
+  expect look_between(:ripe, :pink, now.progress).openness == 0.8
+  for seat in 0..9 {
+    expect pose_at(played, now, :dynamo, seat) is some(pose) and pose.scale > 0.85
+  }
+}
+
 test "no beetle jumps where one beat ends and the next begins" (
   pick: game.Pick,
   moment: Beat,

@@ -17,7 +17,7 @@ test "in every game, the player's beetles stay behind the petals while they shut
   }
 }
 
-test "in every game, a rival shows just the beetles that were counted, until its petals cover them" {
+test "in every game, an open rival shows its counted beetles, and no others until it reopens" {
   set_time_limit(120s)
   for pick in every_pick() {
     played = Game(pick)
@@ -35,7 +35,7 @@ test "in every game, a rival shows just the beetles that were counted, until its
 fn expect_only_counted_guests(played: Game, now: Playhead, rival: Team) {
   (before, after) = (played.lily(rival, now.beat).bloom, played.lily(rival, now.beat.next()).bloom)
   openness = look_between(before, after, now.progress).openness
-  if after == :pink and openness > 0.0 { return }
+  is_reopening = after == :pink and openness > 0.0
   for seat in 0..played.lily(rival, :lock).guests.size {
     pose = pose_at(played, now, rival, seat) else Pose { at: berth(rival), angle: 0.0, scale: 0.0 }
 
@@ -44,7 +44,7 @@ fn expect_only_counted_guests(played: Game, now: Playhead, rival: Team) {
     if seat < played.lily(rival, :third_wave).guests.size {
       expect is_in_sight == (openness > 0.0) and not pose.is_flying
       expect openness < 0.5 or pose.scale > 0.85
-    } else {
+    } else if not is_reopening {
       expect not is_in_sight or (pose.is_flying and now.beat.is_before(:rush))
     }
   }

@@ -27,17 +27,19 @@ pub data Pose { at: Point, angle: F64, scale: F64, is_flying: Bool = false }
 pub fn pose_at(game: Game, now: Playhead, team: Team, seat: Int) -> Pose? {
   to = try perch(game, now.beat.next(), team, seat)
   start = 0.4 * scatter(seed(team, seat))
-
-  // Each beetle moves in its own time, except that the closing petals cover them all together.
-  is_closing = now.beat.next() == :lock
-  share = if is_closing {
-    petal_share(now.progress)
-  } else {
-    ease(progress_behind_petals(now), start, start + 0.6)
+  share = ease(progress_behind_petals(now), start, start + 0.6)
+  from = perch(game, now.beat, team, seat) else {
+    return if share == 0.0 { none } else { fly(in_forest(now.beat.next(), team, seat), to, share) }
   }
 
-  if perch(game, now.beat, team, seat) is some(from) { return fly(from, to, share) }
-  if share == 0.0 { none } else { fly(in_forest(now.beat.next(), team, seat), to, share) }
+  // Each beetle moves in its own time, except that the petals cover them all together, and later
+  // uncover those that hadn't burrowed.
+  match now.beat.next() {
+    :lock => fly(from, to, petal_share(now.progress))
+    :reopening if not is_hidden(game, :rush, team, seat) =>
+      fly(to, from, 1.0 - petal_share(now.progress))
+    else => fly(from, to, share)
+  }
 }
 
 fn seed(team: Team, seat: Int) -> Int { 100 * Int(team) + seat }

@@ -1,4 +1,6 @@
 // One exchange in the commentary box, and the phrases that the exchanges share.
+import ../rules/beat { Beat }
+import ../rules/game { Game }
 import ../rules/pond { Team }
 
 // Jacana calls the play, and Caiman is the pundit. The camera goes to `focus`.
@@ -15,6 +17,10 @@ pub fn leaders(teams: [Team], measure: fn(Team) -> Int) -> Leaders {
 
   figure = teams.map(team => measure(team)).max() else panic("there are no teams to compare")
   Leaders { teams: teams.filter(team => measure(team) == figure), figure }
+}
+
+pub fn fullest(game: Game, beat: Beat) -> Leaders {
+  leaders(Team.all, team => game.lily(team, beat).guests.size)
 }
 
 pub fn lead_phrase(now: Leaders, earlier: Leaders) -> Text {

@@ -3,7 +3,8 @@ import ../rules/beat { Beat }
 import ../rules/game { Game }
 import ../rules/gold { tiles_per_lily }
 import ../rules/pond { Team }
-import ./call { Call, beetles, lead_phrase, leaders, names, tiles }
+import ../rules/rulebook { look_alike }
+import ./call { Call, beetles, fullest, lead_phrase, leaders, names, tiles }
 
 pub fn welcome(game: Game) -> Call {
   Call {
@@ -38,14 +39,25 @@ pub fn opening(game: Game) -> Call {
 }
 
 pub fn wave(game: Game, beat: Beat, headline: Str, scene: Str) -> Call {
-  best = leaders(Team.all, team => game.lily(team, beat).guests.size)
-  earlier = leaders(Team.all, team => game.lily(team, beat.previous()).guests.size)
+  (best, earlier) = (fullest(game, beat), fullest(game, beat.previous()))
   own = game.lily(game.pick.team, beat)
   Call {
     headline,
     jacana: "{scene} {names(best.teams)} {lead_phrase(best, earlier)}, on {beetles(best.figure)}!",
     caiman: "Your lily has {beetles(own.guests.size)} to show for {tiles(own.gold.count(:burned))}.",
   }
+}
+
+pub proof fn wave_keeps_the_secret(one: Game, other: Game, beat: Beat, headline: Str, scene: Str) {
+  require look_alike(one, other) and beat.is_before(:rush)
+  claim wave(one, beat, headline, scene) == wave(other, beat, headline, scene)
+
+  prove beat.minutes() <= 20 * 60 and beat.previous().minutes() <= 20 * 60
+  prove identical(fullest(one, beat), fullest(other, beat))
+  prove identical(fullest(one, beat.previous()), fullest(other, beat.previous()))
+  prove one.lily(one.pick.team, beat) == other.lily(other.pick.team, beat)
+  prove one.lily(one.pick.team, beat).gold.count(:burned)
+    == other.lily(other.pick.team, beat).gold.count(:burned)
 }
 
 pub fn rush(game: Game) -> Call {

@@ -2,14 +2,10 @@
 import ../rules/beat { Beat }
 import ../rules/game { Game }
 import ../rules/pond { Team }
-import ./call { Call, Leaders, beetles, lead_phrase, leaders, names, points, tiles }
-
-fn fullest(game: Game) -> Leaders {
-  leaders(Team.all, team => game.lily(team, :reopening).guests.size)
-}
+import ./call { Call, beetles, fullest, lead_phrase, leaders, names, points, tiles }
 
 pub fn count(game: Game) -> Call {
-  best = fullest(game)
+  best = fullest(game, :reopening)
   Call {
     headline: "Pink petals, and here's the count",
     jacana: "The biggest catch goes to {names(best.teams)}, with {beetles(best.figure)}!",
@@ -48,7 +44,7 @@ pub fn leg(game: Game, beat: Beat, headline: Str) -> Call {
 
 pub fn full_time(game: Game) -> Call {
   best = leaders(Team.all, team => game.final_points(team))
-  packed = fullest(game)
+  packed = fullest(game, :reopening)
   beaten = packed.teams.filter(team => not best.teams.has(team))
   verb = if best.teams.size == 1 { "win" } else { "share" }
   Call {

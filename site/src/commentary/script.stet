@@ -2,7 +2,7 @@
 import ../rules/beat { Beat }
 import ../rules/clues { read_alike }
 import ../rules/game { Game }
-import ../rules/rulebook { is_secret_at, look_alike }
+import ../rules/rulebook { look_alike }
 import ./call { Call }
 import ./dusk
 import ./flight
@@ -46,10 +46,22 @@ pub table mood_at(beat: Beat) -> Mood {
 // Before the reopening, all that the commentators know of a rival's catch is the clues so far. That
 // goes for where they send the camera too.
 pub proof fn commentary_keeps_the_secret(one: Game, other: Game, beat: Beat) {
-  require look_alike(one, other) and read_alike(one, other, beat) and is_secret_at(beat)
+  require look_alike(one, other) and read_alike(one, other, beat) and beat.is_before(:reopening)
   claim call_at(one, beat) == call_at(other, beat)
 
   match beat {
+    :afternoon => { prove dusk.welcome(one) == dusk.welcome(other) }
+    :sunset => { prove dusk.team_sheets(one) == dusk.team_sheets(other) }
+    :opening => { prove dusk.opening(one) == dusk.opening(other) }
+    :first_wave | :second_wave | :third_wave => {
+      prove every headline: Text {
+        every scene: Text {
+          dusk.wave(one, beat, headline, scene) == dusk.wave(other, beat, headline, scene)
+        }
+      } by {
+        dusk.wave_keeps_the_secret(one, other, beat, headline, scene)
+      }
+    }
     :rush => { prove dusk.rush(one) == dusk.rush(other) }
     :lock => { prove lock_in.lock(one) == lock_in.lock(other) }
     :supper => { prove lock_in.supper(one) == lock_in.supper(other) }

@@ -51,9 +51,10 @@ fn Gold.move_one(edit self, from: Pile, to: Pile) {
   @places[tile] = Place { pile: to, slot: @count(to) }
 }
 
-// Moves `amount` tiles, or as many as the pile has.
+// Moves `amount` tiles, or as many as the pile has. Energy only flows one way, so no tile goes back
+// to the halo, passes between beetles or leaves a chart.
 pub fn Gold.move(edit self, amount: Int, from: Pile, to: Pile) {
-  require from != to
+  proved require to != :store and (from == :store or (from is :belly(_) and to is not :belly(_)))
   claim only_moved(old @places, @places, from, to)
   claim is_transfer(old self, self, min(max(amount, 0), old @count(from)), from, to)
 

@@ -118,7 +118,7 @@ fn Lily.feed(edit self) {
 }
 
 fn Lily.take_from_bellies(edit self, amount: Int, to: Pile) {
-  proved require to is not :belly(_)
+  proved require to is :shivered | :spare
   claim rulebook.have_paid(old self, self, @guests.size, :everyone, amount, to)
 
   for seat in 0..@guests.size {

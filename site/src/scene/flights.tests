@@ -59,6 +59,35 @@ test "Dynamo isn't empty when its pink petals have nearly opened" {
   }
 }
 
+fn is_in_flower(at: Point, foot: Point, scale: F64) -> Bool {
+  (at - foot - chamber * scale).length() < 60.0 * scale
+}
+
+test "in every game, a beetle is in its own flower, in the one that it scored in, or in none" {
+  set_time_limit(120s)
+  for pick in every_pick() {
+    played = Game(pick)
+    for moment in Beat.all {
+      for team in Team.all {
+        for seat, guest in played.lily(team, moment).guests {
+          pose =
+            pose_at(played, Playhead { beat: moment }, team, seat) else panic("a guest is missing")
+          expect pose.is_flying == (guest == :flying)
+          if pose.is_flying { continue }
+          for host in Team.all {
+            expect is_in_flower(pose.at, berth(host), 1.0) == (guest == :inside and host == team)
+          }
+
+          for leg, fresh in fresh_flowers {
+            expect is_in_flower(pose.at, fresh.foot, fresh.scale)
+              == (guest == :scored and seat % 3 == leg)
+          }
+        }
+      }
+    }
+  }
+}
+
 test "no beetle jumps where one beat ends and the next begins" (
   pick: game.Pick,
   moment: Beat,

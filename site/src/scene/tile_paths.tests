@@ -1,5 +1,6 @@
 import ../rules/beat { Beat }
 import ../rules/game { Pick }
+import ../rules/picks { every_pick }
 import ./camera { camera_at }
 
 fn all_tiles(played: Game, now: Playhead) -> List<Tile> {
@@ -26,4 +27,31 @@ test "every tile has a place to itself in the halos, and again in the charts" (p
     tiles.map(tile => ((tile.at.x / 6.0).to_int_clamped(), (tile.at.y / 6.0).to_int_clamped()))
   expect Set.of(cells).size == 300
   expect tiles.all(tile => 0.0 < tile.at.x < layout.width and 0.0 < tile.at.y < layout.full_height)
+}
+
+test "in every game, a tile is in its own lily's halo, or on the beetle that ate it" {
+  set_time_limit(120s)
+  for pick in every_pick() {
+    played = Game(pick)
+    for moment in Beat.all {
+      for team in Team.all {
+        expect_tiles_with_owners(played, Playhead { beat: moment }, team)
+      }
+    }
+  }
+}
+
+fn expect_tiles_with_owners(played: Game, now: Playhead, team: Team) {
+  lens = camera_at(played, now)
+  for number, tile in tiles_of(played, now, lens, team) {
+    at = (tile.at - lens.shift) / lens.zoom
+    match visible_gold(played, team, now.beat).places[number].pile {
+      :store => { expect 80.0 < (at - halo_center(team)).length() < 120.0 }
+      :belly(seat) => {
+        pose = pose_at(played, now, team, seat) else panic("a guest is missing")
+        expect (at - pose.at).length() < 7.0 * pose.scale
+      }
+      else => { expect not tile.is_in_picture }
+    }
+  }
 }

@@ -4,13 +4,24 @@ A scrolling mosaic that reports two nights on a pond as a tournament between fiv
 
 Pick a pond, back a lily, set its heat, and scroll. You can also press Play, or drag the time slider. A jacana and a caiman call the game, and the match report shows what every other heat would have scored. Your pick is kept in the address, so a link shows a friend the same night.
 
-Resizing the window or turning a phone leaves you at the same moment, and Play goes on if it was going. The opening screen stays in view, and so does the match report, which goes back to its heading if you had scrolled past that.
+The wheel, a finger, the scroll bar and the scrolling keys all take over from Play. From 18:00 the opening screen takes no keys, so scroll back to it to change your pick.
+
+The page fits any window of at least 320 by 550, either way up. Resizing the window or turning a phone leaves you at the same moment, and Play goes on if it was going. The opening screen stays in view, and so does the match report, which goes back to its heading if you had scrolled past that.
 
     stet run --watch    # serves the page, and prints its address
     stet prove          # proves the claims
     stet test           # runs the tests, some of them in Chromium
 
 One slow test, which scrolls through all 275 games and back, only runs with `stet test --browser --only 275`.
+
+## Questions for the owner
+
+The first three are ways to learn a rival's catch before the count.
+
+1. **May a catch show while the petals part?** They start to at 18:02, and each rival's whole catch comes into view between 18:15 and 18:25, while the standings still say "9 + ?". The rush's beetles and the tiles could wait until after the 18:30 call, but it would then count beetles that can't be seen.
+2. **May a viewer count the rush?** Each beetle flies to its real flower, so slow scrolling gives every catch away. For 54 of the 1,100 rivals in all the games, one still frame has the whole catch in or over the flower. The rush could vanish in mid-pond instead, but nobody would see it pile in.
+3. **May the clues settle a catch?** For someone who knows the errors given below, the sag, the rustles, the stare and the size of the swarm fix the catch of 154 of those 1,100. Wider errors would make that rarer, and would change the commentary's figures.
+4. **Should your own row go by your full catch in the lock-in?** It shows that catch but is placed by the count at 20:00, so your 10 can sit below a rival's "7 + ?". Placing it by the 10 would put you top in games where you're not.
 
 ## The game
 
@@ -28,7 +39,7 @@ The ponds and all of their figures are made up, and there's no luck in the resul
 - **The waves.** A sixth of the swarm, rounded down, comes from the left bank at each of 19:00, 19:30 and 20:00. All the rest come from the right bank in the rush, at 20:40.
 - **Energy.** Each lily has a halo of 60 gold tiles. For each of the four waves it burns as many as its heat, whether or not anyone comes.
 - **A beetle's choice.** Beetles choose one at a time. A flower's appeal is 4, plus its heat times the pond's scent, plus its nearness, which goes from 4 for the flower nearest to the beetle's bank down to 0 for the furthest. A beetle divides each flower's appeal by the number of guests that it would have, counting itself and those of earlier waves, and takes the flower where that comes to most. A tie goes to the flower on the left, even in the rush.
-- **The catch.** The rush is too quick to count, and in a rival's flower it burrows out of sight. The beetles that were counted before it stay in view until the petals shut over them, at 21:15. You can see into your own flower, but a rival's tiles are dimmed and stay where they were last seen until it reopens, at 18:30.
+- **The catch.** The rush is too quick to count, and in a rival's flower it burrows out of sight. The beetles that were counted before it stay in view until the petals shut over them, at 21:15. You can see into your own flower, but a rival's tiles are dimmed and stay where they were last seen until it reopens. As its petals part, they uncover the counted beetles, and the rest dig themselves out in time for the count at 18:30.
 - **The clues.** Five readings hint at what's inside each flower. The sag, at 00:00, is 2 mm for each guest plus up to 6. The rustles, at 02:00, are 6 for each guest plus up to 29. The thermometer, at 04:00, is exact. The chews, at 12:00, are 8 to 12 for each tile of that meal. The heron's stare, at 15:30, is a second for each guest plus 2 to 21. The errors are the same at every visit.
 - **Meals.** There are six, at 22:00, 00:00, 02:00, 06:00, 12:00 and 15:30. At each, every guest eats one tile from the halo. They're served in the order in which they arrived, starting from the first at every meal, so when tiles run short the last to arrive go without.
 - **The cold.** A flower is as warm as the night's low plus its heat. At 04:00, each guest shivers away one tile for each degree that its flower is below 26°C, or all that it has eaten if that's less.
@@ -42,13 +53,15 @@ There are 275 games in all (5 ponds, 5 lilies and 11 heats), so "in every game" 
 
 | Rule | Proved | Only tested |
 |-|-|-|
-| Every gold tile is accounted for | A lily always has 60 tiles, with no two in one place and no gap in a pile. Each burn, meal, shiver and leg of the flight comes at its point in the night, and moves just the number of tiles given above, to or from the right beetles. Nothing else moves any until full time. The parts of the account always add up to 300, and at full time all 300 are charted. | In every game and at every beat, that 300 are drawn, that each stack matches its label, and that the label is right. |
+| Every gold tile is accounted for | A lily always has 60 tiles, with no two in one place and no gap in a pile. Each burn, meal, shiver and leg of the flight comes at its point in the night, and moves just the number of tiles given above, to or from the right beetles. Nothing else moves any until full time, and no tile goes back to a halo, passes between beetles or leaves a chart. A shut rival's piles on show are as the rush left them. The parts of the account always add up to 300, and at full time all 300 are charted. | In every game and at every beat, that 300 are drawn, that each stack matches its label, that the label is right, and that each other tile is in its own halo or on the beetle that ate it. Between beats, the labels and the account wait for the next. |
 | Beetles choose the most tempting flower | Each wave has its size. After it, the last of it into each flower wouldn't rather be the next into another, and ties have gone to the left. | In every game, that this is where they get to by choosing one at a time. |
 | Scrolling back returns each tile | | The picture is worked out from the pick and the scroll position alone. A browser test scrolls to full time and back, and compares all 300 tiles, the labels, the standings and the commentary at six stops. It plays 25 games, which have each lily on each pond, and every heat. All 275 are only played on request. |
 | Changing the window's size never changes the moment | | Browser tests draw sizes and moments, and check the clock, standings and commentary in every frame, the tiles, the scroll position and Play's pace. No real phone has been tried. |
+| In the night, no key changes the pick, and Tab keeps the beat | | Browser tests try the scrolling keys from each control of the opening screen, and Tab round the page at every beat. |
+| The latest call and the controls fit the window | | Browser tests take each beat's longest call, at the tightest sizes and at drawn ones. Other fonts may wrap differently. |
 | No beetle leaves a closed flower | Whatever happens, in any order, a flower's guests don't change unless it's open both before and after. Until it has turned pink, all who came in are still inside. | That your beetles are placed behind the shut petals, in every game, and that a shut rival's aren't drawn. |
-| A rival's full catch isn't shown before the reopening | Take two games that differ only in what the rivals caught in the rush. From then until the reopening, they have the same account, the same number of tiles in each pile on show, and the same standings in the same order. If the clues so far read the same, they have the same commentary too. | In every game, that the charts, the tiles, the beetles and the scent are drawn just as in four such games, from 20:40 until the petals start to part. That the captions and the table add nothing but the heat and the clues. That a rival's counted beetles are in sight just while it's open, and those of the rush only as they fly in. |
-| Only dusted beetles score, and only if they're fed | A flower sheds its pollen before it turns pink, and nobody has a point before the last flight. A beetle scores if it sets out with the tiles for all of its legs, and ditches if not. A lily's points are the number that score, and the title goes to just those with the most. | In every game, the match report's figures, winners and advice. |
+| A rival's full catch isn't shown before the reopening | Take two games that differ only in what the rivals caught in the rush. Until the reopening, they have the same account, the same number of tiles in each pile on show, and the same standings in the same order. If the clues so far read the same, they have the same commentary too. | In every game, that the charts, the tiles, the beetles and the scent are drawn just as in four such games, from 20:40 until the petals start to part. That the captions and the table add nothing but the heat and the clues. That a rival's counted beetles are in sight just while it's open, and those of the rush only as they fly in and once the petals part. |
+| Only dusted beetles score, and only if they're fed | A flower sheds its pollen before it turns pink, and nobody has a point before the last flight. A beetle scores if it sets out with the tiles for all of its legs, and ditches if not. A lily's points are the number that score, and the title goes to just those with the most. | In every game, the match report's figures, winners and advice, and that just the beetles that scored are placed in the fresh flowers. |
 | The standings follow the night | The running order has each team once, in the order given above and with the right rank. A row's points, its ditched beetles and any exact count are the simulation's. A rival's count is inexact from the rush until the reopening, and only then. The 9 in "9 + ?" is its count at 20:00, and no more than its catch. Those ranked first at full time are the champions. | In every game, the text of each line. In a few, the table as the browser draws it. |
 | The commentary follows the night | Whatever it compares the teams by, the leaders that it finds are just those with the highest figure. | In every game and at every beat, each number that's given in figures and each team that's named, whether a lead is kept, taken or shared, and that the clues are within their errors. The rest of the wording is checked in a few games. |
 | No heat wins on every pond | | By playing every game: each lily at each heat loses somewhere, and each lily can win each pond outright. |
@@ -58,7 +71,7 @@ Where the proofs stop:
 - They're about the simulation and what's worked out from it. Nothing is proved of the picture, the markup or the scrolling, or that the page hands them the right game and moment.
 - They take as given the ponds' figures, the heat that each lily plays and the hours of the timetable. A plain model of "The game" checks those, along with every pile and beetle, in every game.
 - They don't say that the code never panics, though every game is played without one. No rule above rests on a check at run time.
-- Comparing two games wouldn't notice code that replayed the pick to learn a catch. The tests of each figure would notice it being shown. Nor is the secret safe from a viewer who counts the rush as it flies in, or works it out from the rules.
+- Comparing two games wouldn't notice code that replayed the pick to learn a catch, so package.stet lets only the league and the match report make a game. Nothing is proved of how much a clue gives away, and a viewer can always work a catch out from the rules.
 
 ## The code
 

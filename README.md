@@ -14,15 +14,6 @@ The page fits any window of at least 320 by 550, either way up. Resizing the win
 
 One slow test, which scrolls through all 275 games and back, only runs with `stet test --browser --only 275`.
 
-## Questions for the owner
-
-The first three are ways to learn a rival's catch before the count.
-
-1. **May a catch show while the petals part?** They start to at 18:02, and each rival's whole catch comes into view between 18:15 and 18:25, while the standings still say "9 + ?". The rush's beetles and the tiles could wait until after the 18:30 call, but it would then count beetles that can't be seen.
-2. **May a viewer count the rush?** Each beetle flies to its real flower, so slow scrolling gives every catch away. For 54 of the 1,100 rivals in all the games, one still frame has the whole catch in or over the flower. The rush could vanish in mid-pond instead, but nobody would see it pile in.
-3. **May the clues settle a catch?** For someone who knows the errors given below, the sag, the rustles, the stare and the size of the swarm fix the catch of 154 of those 1,100. Wider errors would make that rarer, and would change the commentary's figures.
-4. **Should your own row go by your full catch in the lock-in?** It shows that catch but is placed by the count at 20:00, so your 10 can sit below a rival's "7 + ?". Placing it by the 10 would put you top in games where you're not.
-
 ## The game
 
 The ponds and all of their figures are made up, and there's no luck in the result.
@@ -35,17 +26,29 @@ The ponds and all of their figures are made up, and there's no luck in the resul
 | Whisper Creek | 27 | 24°C | 5 | 1 | 5, 8, 6, 7, 4 |
 | Gale Flats | 51 | 22°C | 1 | 3 | 3, 7, 5, 6, 2 |
 
-- **The lilies.** From left to right they're Inter, Dynamo, Real, Sporting and Padfield. Yours plays the heat that you set, from 0 to 10, and each rival plays its usual heat for the pond.
+- **The lilies.** From left to right they're Inter, Dynamo, Real, Sporting and Padfield. Yours plays the heat that you set, from 0 to 10, and each rival plays its usual heat for the pond, unless it's a season's challenger.
 - **The waves.** A sixth of the swarm, rounded down, comes from the left bank at each of 19:00, 19:30 and 20:00. All the rest come from the right bank in the rush, at 20:40.
-- **Energy.** Each lily has a halo of 60 gold tiles. For each of the four waves it burns as many as its heat, whether or not anyone comes.
+- **Energy.** Each lily has a halo of 60 gold tiles, and in a season what it has just banked as well. For each of the four waves it burns as many as its heat, whether or not anyone comes.
 - **A beetle's choice.** Beetles choose one at a time. A flower's appeal is 4, plus its heat times the pond's scent, plus its nearness, which goes from 4 for the flower nearest to the beetle's bank down to 0 for the furthest. A beetle divides each flower's appeal by the number of guests that it would have, counting itself and those of earlier waves, and takes the flower where that comes to most. A tie goes to the flower on the left, even in the rush.
 - **The catch.** The rush is too quick to count, and in a rival's flower it burrows out of sight. The beetles that were counted before it stay in view until the petals shut over them, at 21:15. You can see into your own flower, but a rival's tiles are dimmed and stay where they were last seen until it reopens. As its petals part, they uncover the counted beetles, and the rest dig themselves out in time for the count at 18:30.
 - **The clues.** Five readings hint at what's inside each flower. The sag, at 00:00, is 2 mm for each guest plus up to 6. The rustles, at 02:00, are 6 for each guest plus up to 29. The thermometer, at 04:00, is exact. The chews, at 12:00, are 8 to 12 for each tile of that meal. The heron's stare, at 15:30, is a second for each guest plus 2 to 21. The errors are the same at every visit.
+- **What may give a catch away.** A catch may show as the petals part, from 18:02, while the standings still say "9 + ?". A patient viewer may count the rush, since each beetle flies to its real flower. The clues may settle a catch, for someone who knows their errors.
 - **Meals.** There are six, at 22:00, 00:00, 02:00, 06:00, 12:00 and 15:30. At each, every guest eats one tile from the halo. They're served in the order in which they arrived, starting from the first at every meal, so when tiles run short the last to arrive go without.
 - **The cold.** A flower is as warm as the night's low plus its heat. At 04:00, each guest shivers away one tile for each degree that its flower is below 26°C, or all that it has eaten if that's less.
-- **The last flight.** In the order in which they arrived, a lily's guests take turns to head for the near, the middle and the far white flower. The leg to the near one costs the pond's crossing, and each leg after it one tile. A beetle that can pay for all of its legs scores a point for the lily whose pollen it wears. One that can't pay for a leg spends what it has, and ditches there.
-- **The standings.** They go by beetles caught, and from 19:15 on the second night by points. From the rush until the reopening they go by the count at 20:00, even for your lily, and give no ranks. Teams that are level share a rank, and are listed from left to right.
+- **The last flight.** In the order in which they arrived, a lily's guests take turns to head for the near, the middle and the far white flower. The leg to the near one costs the pond's crossing, and each leg after it one tile. A beetle that can pay for all of its legs scores a point for the lily whose pollen it wears. One that can't pay for a leg spends what it has, and ditches there. The three flowers are labelled with their cost in tiles, and the picture shows whose beetles land and whose ditch.
+- **The standings.** They go by beetles caught, and from 19:15 on the second night by points. From the rush until the reopening they go by the count at 20:00, even for your lily, and give no ranks. So your 13 can sit below a rival's "8 + ?", and the caption says "in order of the 20:00 count". Teams that are level share a rank, and are listed from left to right.
 - **Full time.** The tiles that are still in a halo or a beetle are left over. The lily with the most points wins, and lilies that are level share the title.
+
+## The season
+
+A single night is the default. "Play a season" starts five rounds, one on each pond in the order above, and each is a night of the game.
+
+- **Rounds.** You choose your lily in round 1, and keep it. Your heat starts where you last set it, in a new season too. You may scroll back and change it until you go on to the next pond. "Leave the season" gives the single night with that pond, lily and heat.
+- **Roots.** At full time each lily banks the tiles that are still in its halo, up to 6. Tiles in beetles aren't banked. It starts the next round with 60 plus what it has just banked, so never more than 66. Banked tiles count as left over, and are marked in that chart. Round 5 banks nothing, and nor does a single night.
+- **The table.** It has each round's points, the total, and the ponds won, where a shared win counts. It goes by total, and then by ponds won. Lilies that are still level share a rank, and are listed from left to right. The current round counts only from its full time.
+- **The challenger.** From round 2, this is the first rival listed in the table. It plays the heat that would score it most points on this pond, with this round's halos, if the other four, yours included, played their usual heats. A tie takes the lowest heat.
+- **The report.** The table and what each lily banked replace the chart of other heats. Round 5's report crowns those ranked first.
+- **The address.** `?lily=real&season=5-8-2` is round 3 at heat 2, after heats 5 and 8, whatever `pond` and `heat` say. Only the heats before the first bad one count, and five at most. With none, it's a single night. Going on replaces the address, so the browser's Back doesn't reopen a finished round.
 
 ## The rules that it keeps
 

@@ -76,7 +76,7 @@ fn detail(standing: Standing, game: Game, beat: Beat) -> Text {
 
 fn basis(beat: Beat) -> Text {
   if beat.hides_catches() {
-    return "as last counted, at {clock_text(Beat.third_wave.minutes())}"
+    return "in order of the {clock_text(Beat.third_wave.minutes())} count"
   }
 
   if beat.is_before(:near_leg) { return "by beetles, for now" }

@@ -34,7 +34,7 @@ test "the standings follow the night, forward and back" with test_tabs {
   ]
 
   skip_to(tab, :chill)
-  expect words(tab, ".basis") == "as last counted, at 20:00" and tab.is_visible("Inside")
+  expect words(tab, ".basis") == "in order of the 20:00 count" and tab.is_visible("Inside")
   expect rows(tab) == [
     "? | Dynamo | 10 | 33°C | 9 + ? | 0",
     "? | Sporting | 8 | 31°C | 7 + ? | 0",
@@ -42,6 +42,14 @@ test "the standings follow the night, forward and back" with test_tabs {
     "? | Inter | 4 | 27°C | 4 + ? | 0",
     "? | Padfield | 2 | 25°C | 2 + ? | 0",
   ]
+}
+
+test "in the lock-in, the player's row is placed by the count at 20:00" with test_tabs {
+  set_time_limit(120s)
+  tab = open_tab("/?pond=mirror&lily=real&heat=8&season=x")
+  skip_to(tab, :supper)
+  expect words(tab, ".basis") == "in order of the 20:00 count"
+  expect rows(tab)[..2] == ["? | Dynamo | 10 | 40 | 8 + ? | 0", "? | Real | 8 | 32 | 13 | 0"]
 }
 
 // The fourth column's title, and a team's entry in it. Until the reopening, these go by nothing but

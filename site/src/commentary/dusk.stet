@@ -1,7 +1,7 @@
 // The first evening, when everything is still in plain sight.
 import ../rules/beat { Beat }
 import ../rules/game { Game }
-import ../rules/gold { tiles_per_lily }
+import ../rules/gold { usual_halo }
 import ../rules/pond { Team }
 import ../rules/rulebook { look_alike }
 import ./call { Call, beetles, fullest, lead_phrase, leaders, names, tiles }
@@ -10,7 +10,7 @@ pub fn welcome(game: Game) -> Call {
   Call {
     headline: "Welcome to {game.pick.pond.title}",
     jacana: "Five buds on the water, and {beetles(game.pick.pond.swarm)} waking up in the forest!",
-    caiman: "Each halo is {tiles(tiles_per_lily)} of energy. Nobody gets any more.",
+    caiman: "Each halo is {tiles(usual_halo)} of energy. Nobody gets any more.",
   }
 }
 

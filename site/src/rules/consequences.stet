@@ -3,12 +3,23 @@ part of game
 
 pub proof fn follows_timetable(game: Game, team: Team, beat: Beat) {
   claim game.lily(team, beat).heat == game.pick.heat_of(team)
+  claim game.lily(team, beat).gold.roots == game.pick.roots[Int(team)]
   claim keeps_timetable(
     game.pick.pond,
     beat,
     game.lily(team, beat.previous()),
     game.lily(team, beat),
   )
+}
+
+// A lily starts with 60 tiles and its roots, all in its halo, and has that many at every beat.
+pub proof fn keeps_its_tiles(game: Game, team: Team, beat: Beat) {
+  claim game.pick.halo_of(team) == 60 + game.pick.roots[Int(team)] <= 66
+  claim game.lily(team, :afternoon).gold.count(:store) == game.pick.halo_of(team)
+  claim game.lily(team, beat).gold.places.size == game.pick.halo_of(team)
+
+  follows_timetable(game, team, :afternoon)
+  follows_timetable(game, team, beat)
 }
 
 // The halo never runs out during the waves, so the burn tells nothing but the heat.
@@ -22,7 +33,7 @@ pub proof fn only_burns_at_dusk(game: Game, team: Team, beat: Beat) {
   claim every pile: Pile {
     game.lily(team, beat).gold.count(pile) == match pile {
       :burned => burned
-      :store => 60 - burned
+      :store => game.pick.halo_of(team) - burned
       else => 0
     }
   }

@@ -1,7 +1,7 @@
 // A whole game is worked out at once, from the player's pick and with no luck in it. Scrolling only
 // chooses which moment to look at, so going back can't disturb anything.
 import ./beat { Beat }
-import ./gold { Pile }
+import ./gold { Pile, Roots, usual_halo }
 import ./lily { Event, Heat, Lily }
 import ./pond { Pond, Team }
 import ./rulebook { bloom_at, fuel, is_fresh, keeps_timetable }
@@ -9,7 +9,11 @@ import ./swarm { are_tallies, share_swarm, tally_beats }
 
 part consequences
 
-pub data Pick { pond: Pond, team: Team, heat: Heat }
+// The player chooses the first three, and a season adds the rest.
+pub data Pick { pond: Pond, team: Team, heat: Heat, roots: [Roots; 5] = [0; 5] }
+
+pub fn Pick.roots_of(self, team: Team) -> Roots { @roots[Int(team)] }
+pub fn Pick.halo_of(self, team: Team) -> Size { usual_halo + @roots_of(team) }
 
 pub fn Pick.heat_of(self, team: Team) -> Heat {
   if team == @team { @heat } else { @pond.usual_heats[Int(team)] }
@@ -19,9 +23,10 @@ pub fn Pick.heat_of(self, team: Team) -> Heat {
 pub type Game { pub readonly pick: Pick, history: List<List<Lily>> }
   claim @history.size == Team.all.size
   claim every life in @history { life.size == Beat.all.size and keeps_guests_locked_in(life) }
-  // Every lily, backed or not, plays by the rules of this pond at its own heat.
+  // Every lily, backed or not, plays by the rules of this pond at its own heat and with its own
+  // tiles.
   claim every team: Team {
-    is_fair(@pick.pond, @pick.heat_of(team), @history[Int(team)])
+    is_fair(@pick.pond, @pick.heat_of(team), @pick.roots_of(team), @history[Int(team)])
   }
 
 pub fn Game.new(pick: Pick) -> Game {
@@ -54,11 +59,12 @@ fn play_out(pick: Pick, tallies: [List<Int>]) -> Game {
     invariant history.size == done and every berth, life in history {
       life.size == Beat.all.size
         and keeps_guests_locked_in(life)
-        and is_fair(pick.pond, pick.heat_of(Team.all[berth]), life)
+        and is_fair(pick.pond, pick.heat_of(Team.all[berth]), pick.roots[berth], life)
         and every at, beat in tally_beats { life[Int(beat)].guests.size == tallies[at][berth] }
     }
 
-    history.push(live_through(pick.pond, pick.heat_of(team), tallies.map(catches => catches[done])))
+    counts = tallies.map(catches => catches[done])
+    history.push(live_through(pick.pond, pick.heat_of(team), pick.roots_of(team), counts))
   }
 
   Game { pick, history }
@@ -98,11 +104,13 @@ spec fn keeps_guests_locked_in(life: [Lily]) -> Bool {
   }
 }
 
-spec fn is_fair(pond: Pond, heat: Heat, life: [Lily]) -> Bool {
+spec fn is_fair(pond: Pond, heat: Heat, roots: Roots, life: [Lily]) -> Bool {
   opaque
 
   life.size <= Beat.all.size and every at in 0..life.size {
-    life[at].heat == heat and keeps_timetable(pond, Beat.all[at], life[max(at - 1, 0)], life[at])
+    life[at].heat == heat
+      and life[at].gold.roots == roots
+      and keeps_timetable(pond, Beat.all[at], life[max(at - 1, 0)], life[at])
   }
 }
 
@@ -113,16 +121,19 @@ spec fn is_growing(counts: [Int]) -> Bool {
 }
 
 // `counts` has the lily's catch at each of the `tally_beats`.
-fn live_through(pond: Pond, heat: Heat, counts: [Int]) -> List<Lily> {
+fn live_through(pond: Pond, heat: Heat, roots: Roots, counts: [Int]) -> List<Lily> {
   proved require is_growing(counts)
   claim result.size == Beat.all.size and keeps_guests_locked_in(result)
-  claim is_fair(pond, heat, result)
+  claim is_fair(pond, heat, roots, result)
   claim every at, beat in tally_beats { result[Int(beat)].guests.size == counts[at] }
 
-  var lily = Lily(heat), life = List<Lily>()
+  var lily = Lily(heat, roots), life = List<Lily>()
   for done, beat in Beat.all {
-    invariant life.size == done and is_fair(pond, heat, life) and keeps_guests_locked_in(life)
-    invariant lily.heat == heat and lily.bloom == bloom_at(Beat.all[max(done - 1, 0)])
+    invariant life.size == done
+      and is_fair(pond, heat, roots, life)
+      and keeps_guests_locked_in(life)
+    invariant lily.heat == heat and lily.gold.roots == roots
+    invariant lily.bloom == bloom_at(Beat.all[max(done - 1, 0)])
     invariant if done == 0 { is_fresh(lily) } else { lily == life[done - 1] }
     invariant every at in 0..done { life[at].guests.size == arrived_by(Beat.all[at], counts) }
 
@@ -143,7 +154,8 @@ fn play_beat(edit lily: Lily, beat: Beat, pond: Pond, counts: [Int]) {
   proved require is_growing(counts)
   proved require lily.guests.size == arrived_by(beat.previous(), counts)
   proved require lily.bloom == bloom_at(beat.previous()) and (beat != :afternoon or is_fresh(lily))
-  claim lily.heat == old lily.heat and lily.guests.size == arrived_by(beat, counts)
+  claim lily.heat == old lily.heat and lily.gold.roots == old lily.gold.roots
+  claim lily.guests.size == arrived_by(beat, counts)
   claim keeps_timetable(pond, beat, old lily, lily)
 
   lily.play(event_at(beat, pond, lily.heat, counts))

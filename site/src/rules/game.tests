@@ -55,6 +55,14 @@ test "a packed house left underfed loses on the last flight" {
   expect game.champions() == [:real]
 }
 
+test "all 66 tiles of the largest halo can be used, or left over" {
+  game = Game(Pick { pond: :whisper, team: :inter, heat: 0, roots: [6, 6, 0, 0, 0] })
+  expect game.lily(:inter, :full_time).gold.count(:spare) == 66
+
+  packed = game.lily(:dynamo, :pollen).gold
+  expect (packed.count(:store), packed.count(:burned), packed.eaten()) == (0, 32, 34)
+}
+
 // Games that go like the pick's own, except that one rival takes all that the four caught in the
 // rush. So each rival's catch is larger in one of them, and smaller in the other three.
 pub fn twins_of(pick: Pick) -> List<Game> {

@@ -1,7 +1,11 @@
 // A lily's energy, as gold tiles. Each tile keeps its number from dusk to full time, so that the
 // picture can follow it from pile to pile.
 
-pub const tiles_per_lily = 60
+pub const usual_halo = 60
+pub const max_roots = 6
+
+// The tiles that a lily banks in one round of a season, which join its halo for the next.
+pub type Roots = Int where 0 <= it <= max_roots
 
 // A lily starts with everything in its store. Each guest has a belly, and the other piles are where
 // energy ends up.
@@ -10,9 +14,9 @@ pub type Pile = store | belly(seat: Int) | burned | shivered | flown | spare
 // Slot 0 is the bottom of a pile.
 pub data Place { pile: Pile, slot: Int }
 
-pub type Gold { pub readonly places: List<Place> }
+pub type Gold { pub readonly roots: Roots, pub readonly places: List<Place> }
   // No tile is ever made or lost.
-  claim @places.size == tiles_per_lily
+  claim @places.size == usual_halo + @roots
   // No tile hides behind another.
   claim every a in 0..@places.size {
     every b in 0..@places.size { a == b or @places[a] != @places[b] }
@@ -26,13 +30,14 @@ pub type Gold { pub readonly places: List<Place> }
 
 fn height(places: [Place], pile: Pile) -> Int { places.count(place => place.pile == pile) }
 
-pub fn Gold.new() -> Gold {
+pub fn Gold.new(roots: Roots) -> Gold {
+  claim result.roots == roots
   claim every place in result.places { place.pile == :store }
   claim every pile: Pile {
-    result.count(pile) == (if pile == :store { 60 } else { 0 })
+    result.count(pile) == (if pile == :store { 60 + roots } else { 0 })
   }
 
-  Gold { places: List.filled_by(tiles_per_lily, slot => Place { pile: :store, slot }) }
+  Gold { roots, places: List.filled_by(usual_halo + roots, slot => Place { pile: :store, slot }) }
 }
 
 pub fn Gold.count(self, pile: Pile) -> Int { height(@places, pile) }
@@ -43,7 +48,7 @@ pub fn Gold.eaten(self) -> Int { @places.count(place => place.pile is :belly(_))
 // Moves the top tile of one pile to the top of another, if there is such a tile.
 fn Gold.move_one(edit self, from: Pile, to: Pile) {
   require from != to
-  claim only_moved(old @places, @places, from, to)
+  claim @roots == old @roots and only_moved(old @places, @places, from, to)
   claim is_transfer(old self, self, min(1, old @count(from)), from, to)
 
   top = Place { pile: from, slot: @count(from) - 1 }
@@ -55,7 +60,7 @@ fn Gold.move_one(edit self, from: Pile, to: Pile) {
 // to the halo, passes between beetles or leaves a chart.
 pub fn Gold.move(edit self, amount: Int, from: Pile, to: Pile) {
   proved require to != :store and (from == :store or (from is :belly(_) and to is not :belly(_)))
-  claim only_moved(old @places, @places, from, to)
+  claim @roots == old @roots and only_moved(old @places, @places, from, to)
   claim is_transfer(old self, self, min(max(amount, 0), old @count(from)), from, to)
 
   for done in 0..amount {
@@ -87,5 +92,5 @@ pub proof fn every_tile_is_counted_once(gold: Gold) {
       + gold.count(:shivered)
       + gold.count(:flown)
       + gold.count(:spare)
-    == 60
+    == 60 + gold.roots
 }

@@ -1,5 +1,5 @@
 test "tiles leave the top of one pile and stack up in the next" {
-  var gold = Gold()
+  var gold = Gold(0)
   gold.move(2, :store, :burned)
   expect gold.places[59] == Place { pile: :burned, slot: 0 }
   expect gold.places[58] == Place { pile: :burned, slot: 1 }
@@ -7,7 +7,7 @@ test "tiles leave the top of one pile and stack up in the next" {
 }
 
 test "a pile gives no more than it has" {
-  var gold = Gold()
+  var gold = Gold(0)
   gold.move(3, :store, :belly(0))
   gold.move(5, :belly(0), :flown)
   expect (gold.count(:store), gold.eaten(), gold.count(:flown)) == (57, 0, 3)
@@ -16,7 +16,7 @@ test "a pile gives no more than it has" {
 const piles: List<Pile> = [:store, :belly(0), :belly(1), :burned]
 
 test "any moves leave the piles as plain counters would" (moves: List<(u8, u8, u8)>) {
-  var gold = Gold(), counts = [60, 0, 0, 0]
+  var gold = Gold(0), counts = [60, 0, 0, 0]
   for (amount, source, target) in moves {
     (from, to) = (source % 4, target % 4)
     if from == to { continue }

@@ -15,6 +15,11 @@ pub fn is_sealed(game: Game, team: Team, beat: Beat) -> Bool {
 
 // A sealed lily's tiles stay where they were last seen.
 pub fn visible_gold(game: Game, team: Team, beat: Beat) -> read Gold {
+  claim result.roots == game.pick.roots[Int(team)] by {
+    follows_timetable(game, team, beat)
+    follows_timetable(game, team, :lock)
+  }
+
   claim is_sealed(game, team, beat) or result == game.lily(team, beat).gold
   claim if is_sealed(game, team, beat) { result == game.lily(team, :rush).gold } by {
     follows_timetable(game, team, :lock)
@@ -31,7 +36,7 @@ spec fn total(ledger: Ledger) -> Int {
 
 spec data Share { stored: Int, sealed: Int, eaten: Int }
 
-// What one team adds to the account. The rest of its 60 tiles are charted.
+// What one team adds to the account. The rest of its tiles are charted.
 spec fn share(game: Game, team: Team, beat: Beat) -> Share {
   seen = visible_gold(game, team, beat)
   sealed = if is_sealed(game, team, beat) { seen.count(:store) } else { 0 }
@@ -45,16 +50,17 @@ spec fn covers(ledger: Ledger, game: Game, teams: [Team], beat: Beat) -> Bool {
 }
 
 pub fn ledger_at(game: Game, beat: Beat) -> Ledger {
-  claim total(result) == 300
+  claim total(result) == 300 + game.pick.roots.sum()
   claim covers(result, game, Team.all, beat)
 
   var ledger = Ledger {}
   for done, team in Team.all {
-    invariant total(ledger) == 60 * done and covers(ledger, game, Team.all[..done], beat)
+    invariant total(ledger) == 60 * done + game.pick.roots[..done].sum()
+    invariant covers(ledger, game, Team.all[..done], beat)
 
     seen = visible_gold(game, team, beat)
 
-    // The piles that are added up below have all 60 of this lily's tiles between them.
+    // The piles that are added up below have all of this lily's tiles between them.
     proof gold.every_tile_is_counted_once(seen)
     if is_sealed(game, team, beat) {
       ledger.sealed += seen.count(:store)
@@ -98,7 +104,9 @@ pub proof fn account_keeps_the_secret(one: Game, other: Game, beat: Beat) {
 }
 
 pub proof fn all_is_charted_at_full_time(game: Game) {
-  claim ledger_at(game, :full_time) == Ledger { charted: 300 }
+  spec account = ledger_at(game, :full_time)
+  claim account.charted == 300 + game.pick.roots.sum()
+  claim account.stored == 0 and account.sealed == 0 and account.eaten == 0
 
   prove every team: Team {
     share(game, team, :full_time).eaten == 0 and share(game, team, :full_time).stored == 0

@@ -12,3 +12,9 @@ test "the ledger gives away nothing that a closed rival's guests have eaten or s
   expect ledger_at(played, :reopening) == Ledger { stored: 18, eaten: 160, charted: 122 }
   expect ledger_at(played, :full_time) == Ledger { charted: 300 }
 }
+
+test "roots are in the account from the afternoon to full time" {
+  played = Game(Pick { pond: :frost, team: :real, heat: 8, roots: [2, 0, 0, 0, 6] })
+  expect ledger_at(played, :afternoon) == Ledger { stored: 308 }
+  expect ledger_at(played, :full_time) == Ledger { charted: 308 }
+}

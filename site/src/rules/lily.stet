@@ -1,5 +1,5 @@
 // One lily over two nights: its flower, its guests and its gold.
-import ./gold { Gold, Pile }
+import ./gold { Gold, Pile, Roots }
 import ./rulebook
 
 pub const max_heat = 10
@@ -44,7 +44,9 @@ pub type Lily {
   // No tile is eaten by a beetle that isn't there.
   claim every seat: Int { 0 <= seat < @guests.size or @gold.count(:belly(seat)) == 0 }
 
-pub fn Lily.new(heat: Heat) -> Lily { Lily { heat, bloom: :bud, guests: [], gold: Gold() } }
+pub fn Lily.new(heat: Heat, roots: Roots) -> Lily {
+  Lily { heat, bloom: :bud, guests: [], gold: Gold(roots) }
+}
 
 pub fn Lily.points(self) -> Int { @guests.count(guest => guest == :scored) }
 pub fn Lily.flying(self) -> Int { @guests.count(guest => guest == :flying) }
@@ -73,7 +75,7 @@ pub fn Lily.play(edit self, event: Event) {
   }
 
   // Each event moves just the tiles and the beetles that its rule says.
-  claim @heat == old @heat
+  claim @heat == old @heat and @gold.roots == old @gold.roots
   claim match (event, old @bloom) {
     (:lure(arrivals), :white) =>
       rulebook.is_burn(old self, self) and @guests.size == old @guests.size + max(arrivals, 0)
@@ -160,6 +162,6 @@ fn Lily.fly(edit self, leg: Int, cost: Int) {
 }
 
 fn Lily.finish(edit self) {
-  @gold.move(gold.tiles_per_lily, :store, :spare)
-  @take_from_bellies(gold.tiles_per_lily, :spare)
+  @gold.move(@gold.places.size, :store, :spare)
+  @take_from_bellies(@gold.places.size, :spare)
 }

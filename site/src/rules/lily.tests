@@ -1,5 +1,5 @@
 fn after(heat: Heat, events: [Event]) -> Lily {
-  var lily = Lily(heat)
+  var lily = Lily(heat, 0)
   for event in events { lily.play(event) }
   lily
 }

@@ -32,7 +32,7 @@ pub spec fn bloom_at(moment: Beat) -> Bloom {
 
 pub spec fn is_fresh(host: Lily) -> Bool {
   host.guests.is_empty() and every pile: Pile {
-    host.gold.count(pile) == (if pile == :store { 60 } else { 0 })
+    host.gold.count(pile) == (if pile == :store { 60 + host.gold.roots } else { 0 })
   }
 }
 

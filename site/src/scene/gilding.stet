@@ -1,7 +1,6 @@
 // Draws the gold, the sockets that it leaves behind, and the charts that it stacks into.
 import ../rules/beat { Beat }
-import ../rules/game { Game }
-import ../rules/gold { tiles_per_lily }
+import ../rules/game { Game, Pick }
 import ../rules/ledger { is_sealed, visible_gold }
 import ../rules/pond { Team }
 import ./geometry { polar }
@@ -44,9 +43,9 @@ fn placement(tile: Tile) -> Text {
   "translate({tile.at.x} {tile.at.y}) rotate({tile.angle}) scale({tile.size / 10.0})"
 }
 
-pub view Sockets() {
+pub view Sockets(pick: Pick) {
   for team in Team.all {
-    outlines = List.filled_by(tiles_per_lily, slot => socket_outline(in_halo(team, slot)))
+    outlines = List.filled_by(pick.halo_of(team), slot => socket_outline(in_halo(team, slot)))
     <path class="socket" style.color={team.color} d={outlines.join("")}/>
   }
 }
@@ -67,18 +66,22 @@ pub view Charts(game: Game, beat: Beat) {
         count = visible_gold(game, team, beat).count(chart.pile)
         is_unknown =
           chart == :shivered and is_sealed(game, team, beat) and not beat.is_before(:chill)
-        <Stack chart={chart} team={team} label={if is_unknown { "?" } else { "{count}" }}/>
+        <Stack
+          chart={chart}
+          team={team}
+          room={game.pick.halo_of(team)}
+          label={if is_unknown { "?" } else { "{count}" }}
+        />
       }
       <text class="title" x={chart.center()} y={chart_floor + 52.0}>{chart.title}</text>
     </g>
   }
 }
 
-view Stack(chart: Chart, team: Team, label: Str) {
-  rows = tiles_per_lily / stack_columns
-
+view Stack(chart: Chart, team: Team, room: Int, label: Str) {
   <g transform="translate({chart.stack_center(team)} {chart_floor})">
     for column in 0..stack_columns {
+      rows = (room - column).ceil_div(stack_columns)
       <path
         class="bed"
         d="M{stack_pitch * F64(column - stack_columns / 2)} -0.7v{-stack_pitch * F64(rows)}"

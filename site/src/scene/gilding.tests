@@ -5,6 +5,7 @@ import ../rules/playhead { Playhead }
 import ./camera { camera_at }
 import ./geometry { Point, point }
 import ./tile_paths { tiles_of }
+import ../rules/gold
 
 fn between(markup: Str, opening: Str, closing: Str) -> List<Text> {
   markup.split_text(opening).list()[1..].map(piece => "{piece.cut_text(closing).0}")

@@ -32,7 +32,7 @@ pub view Stage(game: Game, now: Playhead) {
       <Commentators light={@glow}/>
       <FreshFlowers now={now}/>
       <Scent game={game} now={now}/>
-      <Sockets/>
+      <Sockets pick={game.pick}/>
       <Laurels game={game} now={now}/>
       <Contenders game={game} now={now}/>
       <Captions game={game} beat={now.beat}/>

@@ -1,7 +1,7 @@
 // Where each gold tile is drawn: in its lily's halo, on a beetle's back, in a chart, or on its way.
 import math { pi }
 import ../rules/game { Game }
-import ../rules/gold { Place, tiles_per_lily }
+import ../rules/gold { Place, usual_halo }
 import ../rules/ledger { visible_gold }
 import ../rules/playhead { Playhead }
 import ../rules/pond { Team }
@@ -17,7 +17,7 @@ pub data Tile { at: Point, angle: F64, size: F64, is_in_picture: Bool = true }
 pub fn tiles_of(game: Game, now: Playhead, lens: Camera, team: Team) -> List<Tile> {
   before = visible_gold(game, team, now.beat)
   after = visible_gold(game, team, now.beat.next())
-  List.filled_by(tiles_per_lily, number => {
+  List.filled_by(before.places.size, number => {
     (from, to) = (before.places[number], after.places[number])
     resting = tile_in(from, game, now, lens, team)
     if from == to { return resting }
@@ -75,14 +75,17 @@ fn on_back(pose: flights.Pose, slot: Int) -> Tile {
   }
 }
 
-// A halo is three arcs, of 18, 20 and 22 tiles. It empties from the outside, at both ends at once.
+// A halo is three arcs, of 18, 20 and 22 tiles, and any roots make a crest on top. It empties from
+// the outside, at both ends at once.
 pub fn in_halo(team: Team, slot: Int) -> Tile {
   (arc, step) = if slot < 18 {
     (0, slot)
   } else if slot < 38 {
     (1, slot - 18)
-  } else {
+  } else if slot < usual_halo {
     (2, slot - 38)
+  } else {
+    (3, slot - usual_halo)
   }
 
   side = if step % 2 == 0 { 1.0 } else { -1.0 }

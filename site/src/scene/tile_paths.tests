@@ -8,9 +8,10 @@ fn all_tiles(played: Game, now: Playhead) -> List<Tile> {
   Team.all.flat_map(team => tiles_of(played, now, lens, team))
 }
 
-test "all 300 tiles are drawn at any moment" (pick: Pick, moment: Beat, step: u8) {
+test "all of the tiles are drawn at any moment" (pick: Pick, moment: Beat, step: u8) {
   tiles = all_tiles(Game(pick), Playhead { beat: moment, progress: F64(step) / 255.0 })
-  expect tiles.count(tile => tile.size > 1.0 and tile.at.length().is_finite()) == 300
+  expect tiles.count(tile => tile.size > 1.0 and tile.at.length().is_finite())
+    == 300 + pick.roots.sum()
 }
 
 test "no tile jumps where one beat ends and the next begins" (pick: Pick, moment: Beat) {
@@ -25,7 +26,7 @@ test "every tile has a place to itself in the halos, and again in the charts" (p
   tiles = all_tiles(Game(pick), Playhead { beat: each(Beat.afternoon, Beat.full_time) })
   cells =
     tiles.map(tile => ((tile.at.x / 6.0).to_int_clamped(), (tile.at.y / 6.0).to_int_clamped()))
-  expect Set.of(cells).size == 300
+  expect Set.of(cells).size == 300 + pick.roots.sum()
   expect tiles.all(tile => 0.0 < tile.at.x < layout.width and 0.0 < tile.at.y < layout.full_height)
 }
 

@@ -1,7 +1,7 @@
 // A whole game is worked out at once, from the player's pick and with no luck in it. Scrolling only
 // chooses which moment to look at, so going back can't disturb anything.
 import ./beat { Beat }
-import ./gold { Pile, Roots, usual_halo }
+import ./gold { Pile, Roots, max_roots, usual_halo }
 import ./lily { Event, Heat, Lily }
 import ./pond { Pond, Team }
 import ./rulebook { bloom_at, fuel, is_fresh, keeps_timetable }
@@ -9,14 +9,25 @@ import ./swarm { are_tallies, share_swarm, tally_beats }
 
 part consequences
 
+pub data Challenger { team: Team, heat: Heat }
+
 // The player chooses the first three, and a season adds the rest.
-pub data Pick { pond: Pond, team: Team, heat: Heat, roots: [Roots; 5] = [0; 5] }
+pub data Pick {
+  pond: Pond,
+  team: Team,
+  heat: Heat,
+  is_in_season: Bool = false,
+  roots: [Roots; 5] = [0; 5],
+  challenger: Challenger? = none,
+}
 
 pub fn Pick.roots_of(self, team: Team) -> Roots { @roots[Int(team)] }
 pub fn Pick.halo_of(self, team: Team) -> Size { usual_halo + @roots_of(team) }
 
 pub fn Pick.heat_of(self, team: Team) -> Heat {
-  if team == @team { @heat } else { @pond.usual_heats[Int(team)] }
+  if team == @team { return @heat }
+  if @challenger is some(rival) and rival.team == team { return rival.heat }
+  @pond.usual_heats[Int(team)]
 }
 
 // `history` has each team's lily as it stands at the end of each beat.
@@ -84,6 +95,14 @@ pub fn Game.champions(self) -> List<Team> {
 }
 
 pub fn Game.final_points(self, team: Team) -> Int { @lily(team, :full_time).points() }
+
+// Full time empties the halo, so this reads it from the beat before.
+pub fn Game.banked(self, team: Team) -> Roots {
+  claim result == rulebook.banked(self, team)
+
+  if not @pick.is_in_season or @pick.pond.is_last() { return 0 }
+  min(max_roots, @lily(team, Beat.full_time.previous()).gold.count(:store))
+}
 
 pub type Outcome = won | drew | lost
 

@@ -25,6 +25,10 @@ pub table Pond | title: Str | swarm: Int | low: Int | carry: Int | crossing: Int
   gale     | "Gale Flats"      | 51 | 22 | 1 | 3 | [3, 7, 5, 6, 2]
 }
 
+// A season has one round on each pond, in this order.
+pub fn Pond.round(self) -> Int { Int(self) + 1 }
+pub fn Pond.is_last(self) -> Bool { @round() == Pond.all.size }
+
 pub fn Pond.degrees_inside(self, heat: Heat) -> Int { @low + heat }
 
 pub fn Pond.shiver_cost(self, heat: Heat) -> Int {

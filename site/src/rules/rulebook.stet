@@ -130,6 +130,12 @@ pub spec fn is_finish(before: Lily, after: Lily) -> Bool {
   }
 }
 
+// Up to 6 of the tiles that are still in the halo, in each of a season's first four rounds.
+pub spec fn banked(played: Game, team: Team) -> Int {
+  in_halo = played.lily(team, :far_leg).gold.count(:store)
+  if played.pick.is_in_season and Int(played.pick.pond) < 4 { min(in_halo, 6) } else { 0 }
+}
+
 pub spec fn is_still(before: Lily, after: Lily) -> Bool {
   after.gold == before.gold and after.guests == before.guests
 }

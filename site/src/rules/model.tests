@@ -76,8 +76,8 @@ fn Flower.reach(edit self, day: Int, clock: Str, figures: Figures) {
     (2, "19:30") => @fly(1, 1)
     (2, "19:45") => @fly(2, 1)
     (2, "20:30") => {
-      spend(edit @halo, edit @left_over, 60)
-      for edit beetle in @beetles { spend(edit beetle.belly, edit @left_over, 60) }
+      spend(edit @halo, edit @left_over, 66)
+      for edit beetle in @beetles { spend(edit beetle.belly, edit @left_over, 66) }
     }
     else => return
   }
@@ -92,6 +92,29 @@ fn advance(edit flowers: List<Flower>, day: Int, clock: Str, figures: Figures) {
   } else {
     for edit flower in flowers { flower.reach(day, clock, figures) }
   }
+}
+
+// The five lilies in the afternoon.
+fn line_up(pick: Pick) -> List<Flower> {
+  var flowers = figures_of(pick.pond).heats.map(heat => Flower { heat })
+  for at, edit flower in flowers { flower.halo += pick.roots[at] }
+  if pick.challenger is some(rival) { flowers[Int(rival.team)].heat = rival.heat }
+  flowers[Int(pick.team)].heat = pick.heat
+  flowers
+}
+
+fn Flower.points(self) -> Int { @beetles.count(beetle => beetle.fate == :scored) }
+
+pub data Ending { points: Int, in_halo: Int }
+
+// How each lily stands as full time comes.
+pub fn endings_of(pick: Pick) -> List<Ending> {
+  var flowers = line_up(pick)
+  for moment in Beat.all[..Beat.all.size - 1] {
+    advance(edit flowers, 1 + moment.hour / 24, clock_text(moment.minutes()), figures_of(pick.pond))
+  }
+
+  flowers.map(flower => Ending { points: flower.points(), in_halo: flower.halo })
 }
 
 fn counters_of(real: Lily) -> Flower {
@@ -114,8 +137,7 @@ test "every game goes as README.md says, for every lily and beetle at every beat
   set_time_limit(120s)
   for pick in every_pick() {
     (played, figures) = (Game(pick), figures_of(pick.pond))
-    var flowers = figures.heats.map(heat => Flower { heat })
-    flowers[Int(pick.team)].heat = pick.heat
+    var flowers = line_up(pick)
     for moment in Beat.all {
       advance(edit flowers, 1 + moment.hour / 24, clock_text(moment.minutes()), figures)
       for team in Team.all {
@@ -123,7 +145,7 @@ test "every game goes as README.md says, for every lily and beetle at every beat
       }
     }
 
-    points = flowers.map(flower => flower.beetles.count(beetle => beetle.fate == :scored))
+    points = flowers.map(flower => flower.points())
     expect played.champions() == Team.all.filter(team => points[Int(team)] == points.max())
   }
 }

@@ -76,3 +76,23 @@ test "ponds won settle a level season, and if they're level too then both are cr
   expect listed(shared).starts_with("Inter 37 (3), Real 37 (3), Padfield 25")
   expect ranked_first(shared) == [:inter, :real] and shared[2].rank == 3
 }
+
+table winning_heats(team: Team) -> [Heat; 5] {
+  :inter    => [4, 6, 4, 9, 4]
+  :dynamo   => [4, 8, 2, 6, 4]
+  :real     => [2, 9, 2, 9, 4]
+  :sporting => [2, 6, 2, 9, 4]
+  :padfield => [0, 6, 3, 6, 4]
+}
+
+test "each lily can win a season outright" {
+  for team in Team.all {
+    expect ranked_first(table_in(team, winning_heats(team))) == [team]
+  }
+}
+
+test "no lily finishes first, or wins all five ponds, by playing one heat throughout" {
+  (team, heat) = (Team.all[each(0..5)], each(0..=10))
+  expect table_in(team, [heat; 5])
+    .any(row => row.team == team and row.rank > 1 and row.ponds_won < 5)
+}

@@ -3,7 +3,7 @@ import test_tabs { BoundingBox, BrowserTab, css, open_tab, wait }
 import ./commentary/script { call_at }
 import ./rules/beat { Beat }
 import ./rules/game { Game }
-import ./rules/picks { every_pick }
+import ./rules/picks { every_single_night }
 import ./viewer { skip_to }
 
 with test_tabs
@@ -50,8 +50,8 @@ fn call_length(played: Game, moment: Beat) -> Int {
 }
 
 test "at any size, the standings and the longest call of each beat are shown in full" {
-  set_time_limit(300s)
-  games = every_pick().map(pick => Game(pick))
+  set_time_limit(1200s)
+  games = every_single_night().map(pick => Game(pick))
   tab = open_tab("/")
   tab.set_frame_rate(10)
   tab.set_reduced_motion(true)

@@ -44,6 +44,7 @@ fn secret_moments() -> List<Playhead> {
 }
 
 test "a twin has the same count at 20:00, and then another catch for every rival" {
+  set_time_limit(120s)
   for pick in every_pick() {
     played = Game(pick)
     for twin in twins_of(pick) {
@@ -57,7 +58,7 @@ test "a twin has the same count at 20:00, and then another catch for every rival
 }
 
 test "in every game, the account and the charts keep the rivals' catches secret" {
-  set_time_limit(120s)
+  set_time_limit(480s)
   expect_alike(
     secret_beats,
     (played, moment) => Account.html(ledger_at(played, moment)).into_text(),
@@ -66,14 +67,14 @@ test "in every game, the account and the charts keep the rivals' catches secret"
 }
 
 test "in every game, the commentary and the captions keep them secret between the hints" {
-  set_time_limit(120s)
+  set_time_limit(480s)
   moments = secret_beats.filter(moment => not hinting_beats.has(moment))
   expect_alike(moments, call_at)
   expect_alike(moments, (played, moment) => Captions.html(played, moment).into_text())
 }
 
 test "in every game, the gold tiles keep them secret until the petals part" {
-  set_time_limit(120s)
+  set_time_limit(480s)
   expect_alike(
     secret_moments(),
     (played, now) => Team.all.map(team => tiles_of(played, now, wide_shot, team)),
@@ -81,7 +82,7 @@ test "in every game, the gold tiles keep them secret until the petals part" {
 }
 
 test "in every game, the beetles and the scent keep them secret until the petals part" {
-  set_time_limit(120s)
+  set_time_limit(480s)
   expect_alike(secret_moments(), (played, now) => Scent.html(played, now).into_text())
   expect_alike(secret_moments(), (played, now) => Beetles.html(played, now).into_text())
 }

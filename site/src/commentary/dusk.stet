@@ -10,15 +10,25 @@ pub fn welcome(game: Game) -> Call {
   Call {
     headline: "Welcome to {game.pick.pond.title}",
     jacana: "Five buds on the water, and {beetles(game.pick.pond.swarm)} waking up in the forest!",
-    caiman: "Each halo is {tiles(usual_halo)} of energy. Nobody gets any more.",
+    caiman: if game.pick.roots.all(roots => roots == 0) {
+      "Each halo is {tiles(usual_halo)} of energy. Nobody gets any more."
+    } else {
+      "Each halo is {tiles(usual_halo)}, plus what it just banked. Yours has {game.pick.halo_of(game.pick.team)}."
+    },
   }
 }
 
 pub fn team_sheets(game: Game) -> Call {
   hottest = leaders(Team.all, team => game.pick.heat_of(team))
+  introduction = if game.pick.challenger is some(rival) {
+    " Meet your challenger: {rival.team.short_title}, at heat {rival.heat}!"
+  } else {
+    ""
+  }
+
   Call {
     headline: "The team sheets are in",
-    jacana: "{names(hottest.teams)} will burn hottest tonight, at heat {hottest.figure}!",
+    jacana: "{names(hottest.teams)} will burn hottest tonight, at heat {hottest.figure}!{introduction}",
     caiman: "You're backing {game.pick.team.short_title} at heat {game.pick.heat}. What they burn, they can't serve.",
   }
 }

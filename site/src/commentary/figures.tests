@@ -46,6 +46,15 @@ fn out_of_food(played: Game) -> List<Team> {
   rivals_in(played).filter(team => played.lily(team, :dawn).gold.count(:store) == 0)
 }
 
+fn team_sheet_facts(played: Game) -> Facts {
+  hottest = highest(Team.all, team => played.lily(team, :sunset).heat)
+  rival = played.pick.challenger?.team else return hottest
+  Facts {
+    numbers: hottest.numbers + [played.lily(rival, :sunset).heat],
+    teams: Team.all.filter(team => team == rival or hottest.teams.has(team)),
+  }
+}
+
 fn leg_facts(played: Game, moment: Beat) -> Facts {
   leg = Int(moment) - Int(Beat.near_leg)
   var landed = 0, fallen = 0
@@ -67,12 +76,15 @@ fn due_from_jacana(played: Game, moment: Beat) -> Facts {
   own = played.lily(pick.team, moment)
   match moment {
     :afternoon | :take_off => just([pick.pond.swarm])
-    :sunset => highest(Team.all, team => played.lily(team, moment).heat)
+    :sunset => team_sheet_facts(played)
     :opening => Facts { numbers: [pick.heat].filter(heat => heat > 0), teams: [pick.team] }
     :first_wave | :second_wave | :third_wave | :reopening => fullest(played, moment)
     :rush => just([pick.pond.swarm - 3 * (pick.pond.swarm / 6)])
     :lock => fullest(played, :third_wave)
-    :supper => just([own.guests.size].filter(count => count > 0) + [60 - 4 * pick.heat])
+    :supper => just(
+      [own.guests.size].filter(count => count > 0)
+        + [60 + pick.roots[Int(pick.team)] - 4 * pick.heat]
+    )
     :midnight => suspects(played, :waterline)
     :small_hours => suspects(played, :hydrophone)
     :chill => Facts {
@@ -93,7 +105,8 @@ fn due_from_caiman(played: Game, moment: Beat) -> Facts {
   (pick, crossing) = (played.pick, played.pick.pond.crossing)
   own = played.lily(pick.team, moment)
   match moment {
-    :afternoon => just([60])
+    :afternoon if pick.roots == [0; 5] => just([60])
+    :afternoon => just([60, own.gold.count(:store)])
     :sunset => Facts { numbers: [pick.heat], teams: [pick.team] }
     :first_wave | :second_wave | :third_wave => just([own.guests.size, own.gold.count(:burned)])
     :rush | :reopening => just([own.guests.size])

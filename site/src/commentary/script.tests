@@ -2,6 +2,7 @@ import ../rules/clues { Clue }
 import ../rules/game { Pick }
 import ../rules/picks { every_pick }
 import ../rules/pond { Team }
+import ../rules/season { Season }
 import ../rules/standings { standings_at }
 
 fn said(heat: Int, beat: Beat) -> Text {
@@ -15,6 +16,12 @@ test "the first evening's figures" {
     "Dynamo stay in front, on 6 beetles! / Your lily has 3 beetles to show for 10 tiles."
   )
   expect said(5, :rush).starts_with("28 beetles at once") and said(5, :rush).ends_with("makes 10.")
+}
+
+test "in a season, the first evening gives the player's halo and introduces the challenger" {
+  played = Game(Season(:inter, [0]).pick(0))
+  expect call_at(played, :afternoon).caiman.ends_with("plus what it just banked. Yours has 66.")
+  expect call_at(played, :sunset).jacana.ends_with("Meet your challenger: Real, at heat 8!")
 }
 
 test "the lock-in follows the player's larder and the cold" {

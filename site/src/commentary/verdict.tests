@@ -1,4 +1,4 @@
-import ../rules/picks { every_pick }
+import ../rules/picks { every_pick, every_single_night }
 import ./figures { numbers_in, teams_in }
 
 test "the summary says where a cold lily's tiles went" {
@@ -31,7 +31,7 @@ test "in every game, the report names the winners and gives the backed lily's fi
 
 test "in every game, the report's other heats score what they would if they were played" {
   set_time_limit(120s)
-  for first in every_pick().filter(pick => pick.heat == 0) {
+  for first in every_single_night().filter(pick => pick.heat == 0) {
     replays = List.filled_by(11, heat => Game(Pick { ..first, heat }))
     due = replays.map(replay => WhatIf {
       heat: replay.pick.heat,

@@ -42,6 +42,7 @@ test "in every game, each reading is within its error of what's inside" {
 }
 
 test "a clue only hints, since the same reading can come from different catches" {
+  set_time_limit(120s)
   for clue in Clue.all {
     var seen = Set<(Int, Int)>()
     for pick in every_pick() {

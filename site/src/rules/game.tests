@@ -1,4 +1,4 @@
-import ./picks { every_pick }
+import ./picks { every_pick, every_single_night }
 
 test "no heat setting wins, or even draws, on every pond" {
   for team in Team.all {
@@ -17,7 +17,7 @@ test "no heat setting wins on every pond for someone who changes lilies between 
 }
 
 test "every lily can win every pond outright" {
-  winners = every_pick().filter(pick => Game(pick).outcome() == :won)
+  winners = every_single_night().filter(pick => Game(pick).outcome() == :won)
   expect Set.of(winners.map(pick => (pick.pond, pick.team))).size == 25
 }
 

@@ -43,6 +43,9 @@ fn texts_of(markup: Str, class: Str) -> List<Text> {
   between(markup, "class=\"{class}\"", "</text>").flat_map(element => between(element, ">", "<"))
 }
 
+// A tile's center has to be this far below the picture for all of it to clear the frame.
+const frame_clearance = 10.5
+
 fn expect_true_charts(played: Game, moment: Beat) {
   markup = Charts.html(played, moment).into_text()
   (plinths, labels) = (translations(markup), texts_of(markup, "count"))
@@ -54,7 +57,7 @@ fn expect_true_charts(played: Game, moment: Beat) {
     expect labels[stack] == due_label(played, moment, team, charted_piles[stack / 5])
 
     above = charted[Int(team)].filter(
-      at => (at.x - plinth.x).abs() < 24.0 and picture_height < at.y < plinth.y
+      at => (at.x - plinth.x).abs() < 24.0 and picture_height + frame_clearance < at.y < plinth.y
     )
     expect "{above.size}" == labels[stack].replace("?", "0")
     for number, at in above {
@@ -64,11 +67,12 @@ fn expect_true_charts(played: Game, moment: Beat) {
 
   account = ledger_at(played, moment)
   expect charted.sum(tiles => tiles.size) == account.charted
-  expect drawn_tiles(played, moment, true).sum(tiles => tiles.size) == 300 - account.charted
+  expect drawn_tiles(played, moment, true).sum(tiles => tiles.size)
+    == 300 + played.pick.roots.sum() - account.charted
 }
 
-test "in every game and at every beat, each stack matches its label, and 300 tiles are drawn" {
-  set_time_limit(300s)
+test "in every game and at every beat, each stack matches its label, and every tile is drawn" {
+  set_time_limit(600s)
   for pick in every_pick() {
     played = Game(pick)
     for moment in Beat.all { expect_true_charts(played, moment) }

@@ -46,7 +46,9 @@ fn expect_tiles_with_owners(played: Game, now: Playhead, team: Team) {
   lens = camera_at(played, now)
   for number, tile in tiles_of(played, now, lens, team) {
     at = (tile.at - lens.shift) / lens.zoom
-    match visible_gold(played, team, now.beat).places[number].pile {
+    place = visible_gold(played, team, now.beat).places[number]
+    match place.pile {
+      :store if place.slot >= 60 => { expect 120.0 < (at - halo_center(team)).length() < 130.0 }
       :store => { expect 80.0 < (at - halo_center(team)).length() < 120.0 }
       :belly(seat) => {
         pose = pose_at(played, now, team, seat) else panic("a guest is missing")

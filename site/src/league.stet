@@ -1,20 +1,50 @@
 // What the player has picked, and the game that follows from it. The pick lives in the address, so
-// that a reload or a shared link shows the same night.
+// that a reload or a shared link shows the same night, or the same round of a season.
 import router
+import ./rules/address { parse_heat, parse_season }
 import ./rules/game { Game, Pick }
 import ./rules/lily { Heat }
 import ./rules/pond { Pond, Team }
+import ./rules/season { Season }
 
-pub live pick = Pick {
-  pond: Pond.from_name(router.query("pond") else "") else :mirror,
-  team: Team.from_name(router.query("lily") else "") else :real,
-  heat: parse_heat(router.query("heat") else "") else 5,
+live backed = Team.from_name(router.query("lily") else "") else :real
+live season_heats = parse_season(router.query("season") else "")
+
+// This stands alone so that moving the heat doesn't play the finished rounds again.
+live finished_heats: List<Heat>? = if @season_heats.is_empty() {
+  none
+} else {
+  @season_heats[..@season_heats.size - 1]
+}
+
+pub live season = @finished_heats.map(heats => Season(@backed, heats))
+
+pub live pick = if @season is some(season) and @season_heats.last() is some(heat) {
+  season.pick(heat)
+} else {
+  Pick {
+    pond: Pond.from_name(router.query("pond") else "") else :mirror,
+    team: @backed,
+    heat: parse_heat(router.query("heat") else "") else 5,
+  }
 }
 
 pub live played = Game(@pick)
 
-fn parse_heat(text: Str) -> Heat? { Heat.of(try text.to_int()) }
-
 pub fn choose(chosen: Pick) {
-  router.replace("?pond={chosen.pond.name}&lily={chosen.team.name}&heat={chosen.heat}")
+  if chosen.is_in_season and @finished_heats is some(heats) {
+    show_season(chosen.team, heats + [chosen.heat])
+  } else {
+    router.replace("?pond={chosen.pond.name}&lily={chosen.team.name}&heat={chosen.heat}")
+  }
+}
+
+pub fn start_season() { show_season(@backed, [@pick.heat]) }
+
+pub fn leave_season() {
+  choose(Pick { pond: @pick.pond, team: @backed, heat: @pick.heat })
+}
+
+fn show_season(team: Team, heats: [Heat]) {
+  router.replace("?lily={team.name}&season={heats.map(heat => "{heat}").join("-")}")
 }

@@ -124,6 +124,12 @@ pub fn go_to(moment: Beat) {
   move_to(if moment == :afternoon { top_position } else { resting_position(moment) })
 }
 
+// This comes before a move to another night, so that its result doesn't show.
+pub fn start_over() {
+  go_to(:afternoon)
+  Window.focus("title")
+}
+
 pub fn start_playing() {
   if @reported == :full_time { go_to(:afternoon) }
   @is_playing = true

@@ -13,3 +13,8 @@ pub fn turn_wheel(tab: BrowserTab, pixels: F64) {
 }
 
 pub fn words(tab: BrowserTab, selector: Str) -> Text { tab.texts(css(selector)).join(" | ") }
+
+// The rows of the season's table in one part of the page.
+pub fn season_rows(tab: BrowserTab, part: Str) -> List<Text> {
+  tab.texts(css("{part} .season-board tbody tr > *")).chunks(9).map(row => row.join(" "))
+}

@@ -7,9 +7,8 @@ import ../rules/pond { Pond }
 import ../scrolling
 
 fn start_over(pick: Pick) {
-  scrolling.go_to(:afternoon)
+  scrolling.start_over()
   league.choose(pick)
-  Window.focus("title")
 }
 
 pub view Report(game: Game) {

@@ -7,8 +7,6 @@ h2 { margin: 0; font-size: 1.35rem; }
 .scoreboard :global(:is(th, td)) { background: var(--row-background); }
 .scoreboard :global(td:last-child) { font-weight: 700; }
 .scoreboard :global(tr:has(.backed)) { --row-background: #252c58; }
-.name { font-weight: 700; }
-.backed::after { content: " ★" / " (your lily)"; }
 
 @media (width < 40rem), (height < 36rem), (orientation: portrait) and (height < 64rem) {
   header, .scoreboard { margin-bottom: 0; }

@@ -6,6 +6,7 @@ import ../rules/clues { latest_clue }
 import ../rules/game { Game }
 import ../rules/pond { Team }
 import ../rules/standings { Standing, standings_at }
+import ./team_name { TeamName }
 
 data Line { rank: Text, team: Team, heat: Int, detail: Text, guests: Text, points: Int }
 Line is fields.Fields
@@ -24,13 +25,7 @@ pub view Scoreboard(game: Game, beat: Beat) {
     <data_table.Table table={@table} label="Standings" cards={false} tabindex="-1">
       view cell(line, field) {
         if field == "team" {
-          <span
-            class="name"
-            class.backed={line.team == game.pick.team}
-            style.color={line.team.color}
-          >
-            {line.team.short_title}
-          </span>
+          <TeamName team={line.team} is_backed={line.team == game.pick.team}/>
         } else {
           "{@table.cell_text(line, field)}"
         }
@@ -39,8 +34,13 @@ pub view Scoreboard(game: Game, beat: Beat) {
   </div>
 }
 
-fn heading(field: Str, label: Str) -> Column { data_table.column(field, label, sortable: false) }
-fn figure(field: Str, label: Str) -> Column { Column { ..heading(field, label), numeric: true } }
+pub fn heading(field: Str, label: Str) -> Column {
+  data_table.column(field, label, sortable: false)
+}
+
+pub fn figure(field: Str, label: Str) -> Column {
+  Column { ..heading(field, label), numeric: true }
+}
 
 fn line_for(standing: Standing, game: Game, beat: Beat) -> Line {
   Line {

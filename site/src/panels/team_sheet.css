@@ -1,6 +1,8 @@
 .sheet { display: grid; grid-template-columns: minmax(0, 1fr); gap: clamp(0.7rem, 2.4svh, 1.6rem); }
-h1 { margin: 0; font-size: clamp(2.2rem, 6.4svh, 3.6rem); line-height: 1; color: var(--petal); outline: 0; }
+h1 { margin: 0; font-size: clamp(2.2rem, min(6.4svh, 15vw), 3.6rem); line-height: 1; color: var(--petal); outline: 0; }
 h1 small { display: block; font: italic 400 0.48em / 1.2 var(--font-heading); letter-spacing: 0; color: var(--foreground); }
+h1 span { display: block; clear: right; }
+header button { float: right; }
 header p { margin: 0.7rem 0 0; line-height: 1.4; }
 
 fieldset { display: block; min-width: 0; margin: 0; padding: 0; border: 0; }
@@ -26,11 +28,23 @@ fieldset p { margin: 0.4rem 0 0; font-size: 0.85rem; color: var(--muted-foregrou
   text-align: center;
 }
 
-.choice:hover { background: var(--accent); }
+.choice:where(:has(:enabled)):hover { background: var(--accent); }
 .choice:has(:checked) { background: var(--tint); color: var(--background); }
 .choice:has(:focus-visible) { outline: 2px solid var(--foreground); outline-offset: 1px; }
 .choice input { position: absolute; inset: 0; width: 100%; height: 100%; margin: 0; opacity: 0; cursor: pointer; }
+.choice input:disabled { cursor: default; }
 .choice small { color: inherit; font-size: inherit; font-weight: 400; }
+
+.choices:has(.challenger) { margin-top: 1rem; }
+
+.challenger {
+  position: absolute;
+  inset: auto 0 100%;
+  border-radius: 2px 2px 0 0;
+  background: var(--tint);
+  color: var(--background);
+  line-height: 1.1rem;
+}
 
 dl { display: flex; justify-content: space-between; margin: 0.4rem 0 0; }
 dt { font-size: 0.72rem; color: var(--muted-foreground); }

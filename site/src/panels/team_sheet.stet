@@ -1,24 +1,23 @@
-// The first screen, where the player picks a pond, a lily and a heat.
+// The first screen, where the player picks a pond, a lily and a heat. A season fixes the pond, and
+// after round 1 the lily.
 import icons { Icon }
 import ../commentary/call { tiles }
 import ../league
 import ../rules/game { Pick }
+import ../rules/gold { max_roots }
 import ../rules/lily { max_heat }
 import ../rules/pond { Pond, Team }
 import ../scrolling
+import ./season_board { SeasonBoard }
 
 // By sunset it has scrolled out of sight. If it could still have the focus, a key would change the
 // pick unseen, or scroll the night away to show it.
 pub view TeamSheet() {
   <section class="chapter-page sheet" inert={scrolling.reported != :afternoon}>
-    <header>
-      <h1 id="title" tabindex="-1"><small>"The Overnight "</small>"Lily League"</h1>
-      <p>
-        "Gold tiles are a lily's energy. Burn some to lure beetles tonight, and feed them the rest. "
-        "You score only for those that fly on to a "
-        <b>"fresh white flower"</b>" tomorrow."
-      </p>
-    </header>
+    <Heading pick={league.pick}/>
+    if league.season is some(season) {
+      <SeasonBoard entries={season.table_at(league.played, :afternoon)} backed={league.pick.team}/>
+    }
     <PondChoice pick={league.pick}/>
     <LilyChoice pick={league.pick}/>
     <HeatChoice pick={league.pick}/>
@@ -26,6 +25,37 @@ pub view TeamSheet() {
       <Icon name={icons.chevrons_down}/>"Scroll into dusk"
     </button>
   </section>
+}
+
+fn switch_play() {
+  scrolling.start_over()
+  if league.pick.is_in_season { league.leave_season() } else { league.start_season() }
+}
+
+view Heading(pick: Pick) {
+  <header>
+    <button class="small" on.click={switch_play()}>
+      if pick.is_in_season {
+        "Leave the season"
+      } else {
+        <Icon name={icons.trophy}/>"Play a season"
+      }
+    </button>
+    <h1 id="title" tabindex="-1">
+      if pick.is_in_season {
+        <small>"Lily League "</small><span>"Round {pick.pond.round()} of {Pond.all.size}"</span>
+      } else {
+        <small>"The Overnight "</small><span>"Lily League"</span>
+      }
+    </h1>
+    if not pick.is_in_season {
+      <p>
+        "Gold tiles are a lily's energy. Burn some to lure beetles tonight, and feed them the rest. "
+        "You score only for those that fly on to a "
+        <b>"fresh white flower"</b>" tomorrow."
+      </p>
+    }
+  </header>
 }
 
 table forecast(pond: Pond) -> Str {
@@ -38,21 +68,25 @@ table forecast(pond: Pond) -> Str {
 
 view PondChoice(pick: Pick) {
   <fieldset>
-    <legend>"Pick a pond"</legend>
-    <div class="choices">
-      for venue in Pond.all {
-        <label class="choice">
-          <input
-            type="radio"
-            name="pond"
-            aria-label={venue.title}
-            checked={venue == pick.pond}
-            on.change={league.choose(Pick { ..league.pick, pond: venue })}
-          />
-          {venue.title}
-        </label>
-      }
-    </div>
+    if pick.is_in_season {
+      <legend>{pick.pond.title}</legend>
+    } else {
+      <legend>"Pick a pond"</legend>
+      <div class="choices">
+        for venue in Pond.all {
+          <label class="choice">
+            <input
+              type="radio"
+              name="pond"
+              aria-label={venue.title}
+              checked={venue == pick.pond}
+              on.change={league.choose(Pick { ..league.pick, pond: venue })}
+            />
+            {venue.title}
+          </label>
+        }
+      </div>
+    }
     <p class="forecast">{forecast(pick.pond)}</p>
     <dl>
       <div><dt>"Beetles"</dt><dd>{pick.pond.swarm}</dd></div>
@@ -64,8 +98,12 @@ view PondChoice(pick: Pick) {
 }
 
 view LilyChoice(pick: Pick) {
+  is_settled = pick.is_in_season and pick.pond.round() > 1
+
   <fieldset>
-    <legend>"Back a lily"</legend>
+    <legend>
+      if is_settled { "The lilies" } else { "Back a lily" }
+    </legend>
     <div class="choices">
       for team in Team.all {
         <label class="choice" style.--tint={team.color}>
@@ -74,13 +112,27 @@ view LilyChoice(pick: Pick) {
             name="lily"
             aria-label={team.title}
             checked={team == pick.team}
+            disabled={is_settled}
             on.change={league.choose(Pick { ..league.pick, team })}
           />
           {team.title}
           <small class="team-heat">"heat {pick.heat_of(team)}"</small>
+          if pick.is_in_season {
+            <small class="team-tiles">{tiles(pick.halo_of(team))}</small>
+          }
+          if pick.challenger?.team == team { <b class="challenger">"Challenger"</b> }
         </label>
       }
     </div>
+    if pick.challenger is some(rival) {
+      <p class="stakes">
+        "{rival.team.short_title} are your challenger, and have picked their heat for this pond."
+      </p>
+    } else if pick.is_in_season {
+      <p class="stakes">
+        "You keep it all season. Up to {tiles(max_roots)} left in a halo are banked for the next round."
+      </p>
+    }
   </fieldset>
 }
 
@@ -89,7 +141,9 @@ view HeatChoice(pick: Pick) {
   shivers = pick.pond.shiver_cost(pick.heat)
 
   <fieldset>
-    <legend>"Set its heat: "<output>{pick.heat}</output></legend>
+    <legend>
+      "Set {if pick.is_in_season { "your" } else { "its" }} heat: "<output>{pick.heat}</output>
+    </legend>
     <input
       type="range"
       aria-label="Heat"

@@ -1,5 +1,6 @@
 import test_tabs { css, open_tab, wait }
-import ../viewer { skip_to, turn_wheel, words }
+import ../rules/beat { Beat }
+import ../viewer { season_rows, skip_to, turn_wheel, words }
 
 with test_tabs
 
@@ -80,4 +81,49 @@ test "Tab from the time slider doesn't throw the night away" {
   tab.press_in("Time", "tab")
   wait(1s)
   expect words(tab, ".clock") == "06:00"
+}
+
+test "a season starts on the first pond at the same heat, and its lily is chosen there" {
+  set_time_limit(120s)
+  tab = open_tab("/?pond=gale&lily=dynamo&heat=3")
+  tab.click("Play a season")
+  expect tab.address() == "/?lily=dynamo&season=3"
+  expect words(tab, ".venue, h1 span") == "Mirror Lagoon | Round 1 of 5"
+  expect season_rows(tab, ".sheet")[4] == "1 Padfield – – – – – 0 0"
+  expect tab.count(css(".challenger, [name=pond]")) == 0
+  tab.click("Inter Nymphaea")
+  expect tab.address() == "/?lily=inter&season=3"
+}
+
+test "a later round shows the table, the halos and the challenger, and only its heat can change" {
+  set_time_limit(120s)
+  tab = open_tab("/?lily=real&season=5-5")
+  tab.type("Heat", "8")
+  expect tab.address() == "/?lily=real&season=5-8"
+  tab.reload()
+  expect words(tab, "h1 span, legend")
+    == "Round 2 of 5 | Cold Snap Reach | The lilies | Set your heat: 8"
+  expect season_rows(tab, ".sheet")[..2] == ["1 Real 10 – – – – 10 1", "2 Inter 7 – – – – 7 0"]
+  expect words(tab, ".team-heat") == "heat 7 | heat 10 | heat 8 | heat 9 | heat 2"
+  expect words(tab, ".team-tiles") == "62 tiles | 60 tiles | 60 tiles | 60 tiles | 66 tiles"
+  expect tab.name_of(css(".choice:has(.challenger) input")) == "Inter Nymphaea"
+  expect tab.is_checked("Real Victoria") and tab.is_disabled("Inter Nymphaea")
+  for moment in Beat.all {
+    skip_to(tab, moment)
+    expect words(tab, ".account b") == "308 gold tiles" and tab.count(css(".gold")) == 308
+  }
+}
+
+test "a season's address outranks the pond and the heat, and leaving gives the single night" {
+  set_time_limit(120s)
+  tab = open_tab("/?pond=gale&lily=real&heat=1&season=5-8-11-3")
+  expect words(tab, "h1 span") == "Round 2 of 5" and tab.value("Heat") == "8"
+  tab.click("Leave the season")
+  expect tab.address() == "/?pond=frost&lily=real&heat=8"
+  expect words(tab, ".team-heat") == "heat 3 | heat 10 | heat 8 | heat 9 | heat 2"
+  expect words(tab, ".account b") == "300 gold tiles"
+  expect tab.count(css(".challenger, .season-board")) == 0
+
+  tab.visit("/?lily=real&season=5-8-2-9-4-7")
+  expect words(tab, "h1 span") == "Round 5 of 5" and tab.value("Heat") == "4"
 }

@@ -1,4 +1,5 @@
 // A season's table, which is worked out afresh from the points of the rounds that count.
+import fields
 import ./pond { Team }
 
 // One round's points, for each team from left to right.
@@ -6,6 +7,7 @@ pub type Scores = [Int; 5]
 
 // `points` has a figure for each round.
 pub data Entry { team: Team, rank: Int, points: List<Int>, total: Int, ponds_won: Int }
+pub Entry is fields.Fields
 
 fn total(rounds: [Scores], team: Team) -> Int { rounds.sum(scores => scores[Int(team)]) }
 

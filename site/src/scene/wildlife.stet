@@ -38,7 +38,7 @@ pub view Commentators(light: Light) {
     disc(point(-3.0, -52.0), 6.0, 2),
   ]
 
-  <g transform="translate(1056 280)">
+  <g transform="translate(1056 268)">
     <Pieces mosaics={@caiman} colors={light.on(hide)}/>
     <Pieces mosaics={@head_and_legs} colors={soot}/>
     <Pieces mosaics={@body} colors={chestnut}/>

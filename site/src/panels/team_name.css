@@ -1,0 +1,2 @@
+.name { font-weight: 700; }
+.backed::after { content: " ★" / " (your lily)"; }

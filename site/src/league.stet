@@ -41,6 +41,8 @@ pub fn choose(chosen: Pick) {
 
 pub fn start_season() { show_season(@backed, [@pick.heat]) }
 
+pub fn start_next_round() { show_season(@backed, @season_heats + [@pick.heat]) }
+
 pub fn leave_season() {
   choose(Pick { pond: @pick.pond, team: @backed, heat: @pick.heat })
 }

@@ -14,9 +14,15 @@ pub fn what_ifs(pick: Pick) -> List<WhatIf> {
 }
 
 pub fn headline(game: Game) -> Text {
+  (own, pond) = (game.pick.team.title, game.pick.pond.title)
+
+  // In a season it names the pond, since the title is another matter.
   match game.outcome() {
-    :won => "{game.pick.team.title} win!"
-    :drew => "{game.pick.team.title} share the title"
+    :won if game.pick.is_in_season => "{own} win {pond}!"
+    :drew if game.pick.is_in_season => "{own} share {pond}"
+    :lost if game.pick.is_in_season => "Beaten by {names(game.champions())} on {pond}"
+    :won => "{own} win!"
+    :drew => "{own} share the title"
     :lost => "Beaten by {names(game.champions())}"
   }
 }

@@ -17,7 +17,8 @@ test "in every game, the report names the winners and gives the backed lily's fi
     played = Game(pick)
     (winners, title) = (played.champions(), headline(played))
     if winners.has(pick.team) {
-      expect teams_in(title) == [pick.team] and title.ends_with("win!") == (winners.size == 1)
+      victory: Text = if pick.is_in_season { "win {pick.pond.title}!" } else { "win!" }
+      expect teams_in(title) == [pick.team] and title.ends_with(victory) == (winners.size == 1)
     } else {
       expect teams_in(title) == winners and title.starts_with("Beaten by")
     }

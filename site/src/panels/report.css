@@ -5,6 +5,11 @@ p { margin: 0.6rem 0 0; }
 .key { font-size: 0.85rem; color: var(--muted-foreground); }
 .advice { color: var(--foreground); }
 
+.banks { display: grid; grid-template-columns: repeat(5, 1fr); gap: 3px; margin: 0; text-align: center; }
+.banks div { padding-block: 0.3rem; border-radius: 2px; background: var(--secondary); }
+dt { font-size: 0.75rem; font-weight: 700; }
+dd { margin: 0; font-size: 1.2rem; font-weight: 700; color: var(--gold); }
+
 .options { display: grid; grid-template-columns: repeat(11, minmax(0, 1fr)); gap: 2px; }
 
 .option {

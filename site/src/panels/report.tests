@@ -1,5 +1,5 @@
 import test_tabs { css, open_tab, wait }
-import ../viewer { skip_to, turn_wheel, words }
+import ../viewer { season_rows, skip_to, turn_wheel, words }
 
 with test_tabs
 
@@ -42,4 +42,77 @@ test "the next pond starts in the afternoon, with the same lily" {
   wait(1s)
   expect words(tab, ".clock, .venue") == "17:00 | Mirror Lagoon"
     and tab.is_checked("Inter Nymphaea")
+}
+
+test "a round's report has the table and the banks, and a change of heat replaces its points" {
+  set_time_limit(120s)
+  tab = open_tab("/?lily=real&season=5")
+  turn_wheel(tab, 50_000.0)
+  expect words(tab, ".verdict") == "Real Victoria win Mirror Lagoon!"
+  expect season_rows(tab, ".report")[0] == "1 Real 10 – – – – 10 1"
+  expect words(tab, ".banks dd") == "2 | 0 | 0 | 0 | 6" and tab.count(css(".option, .advice")) == 0
+  skip_to(tab, :far_leg)
+  expect season_rows(tab, "main").all(row => row.ends_with(" – – – – – 0 0"))
+
+  turn_wheel(tab, -50_000.0)
+  tab.type("Heat", "8")
+  skip_to(tab, :full_time)
+  expect season_rows(tab, ".report") == [
+    "1 Inter 7 – – – – 7 1",
+    "2 Real 6 – – – – 6 0",
+    "2 Padfield 6 – – – – 6 0",
+    "4 Sporting 5 – – – – 5 0",
+    "5 Dynamo 2 – – – – 2 0",
+  ]
+}
+
+test "the next round starts at the same heat, and counts only while it's at full time" {
+  set_time_limit(120s)
+  tab = open_tab("/?lily=real&season=5")
+  turn_wheel(tab, 50_000.0)
+  always(
+    () => words(tab, ".venue") == "Mirror Lagoon" or words(tab, ".clock") == "17:00",
+    () => {
+      tab.click("On to Cold Snap Reach")
+      wait(1s)
+    },
+  )
+  expect tab.address() == "/?lily=real&season=5-5" and tab.is_focused(css("#title"))
+  tab.type("Heat", "8")
+  for _ in 0..2 {
+    turn_wheel(tab, 50_000.0)
+    expect season_rows(tab, ".report") == [
+      "1 Real 10 7 – – – 17 2",
+      "2 Inter 7 6 – – – 13 0",
+      "3 Sporting 5 6 – – – 11 0",
+      "4 Padfield 6 2 – – – 8 0",
+      "5 Dynamo 1 4 – – – 5 0",
+    ]
+
+    turn_wheel(tab, -50_000.0)
+    expect season_rows(tab, ".sheet")[0] == "1 Real 10 – – – – 10 1"
+  }
+}
+
+test "a whole season can be played by its buttons, and a new one starts from nothing" {
+  set_time_limit(120s)
+  tab = open_tab("/")
+  tab.click("Play a season")
+  for round, heat in [8, 2, 9, 4] {
+    turn_wheel(tab, 50_000.0)
+    banked = tab.texts(css(".banks dd")).filter_map(figure => figure.to_int())
+    tab.click("On to {Pond.all[round + 1].title}")
+    expect tab.texts(css(".team-tiles")) == banked.map(roots => "{60 + roots} tiles")
+    tab.type("Heat", "{heat}")
+  }
+
+  expect tab.address() == "/?lily=real&season=5-8-2-9-4"
+  turn_wheel(tab, 50_000.0)
+  expect words(tab, ".verdict") == "Real Victoria share Gale Flats"
+    and tab.count(css(".banks")) == 0
+  expect words(tab, ".report td:nth-last-child(2)") == "41 | 36 | 24 | 21 | 14"
+  tab.click("New season")
+  expect tab.address() == "/?lily=real&season=4"
+  expect words(tab, ".clock, .account b, h1 span") == "17:00 | 300 gold tiles | Round 1 of 5"
+  expect words(tab, ".sheet td:nth-last-child(2)") == "0 | 0 | 0 | 0 | 0"
 }

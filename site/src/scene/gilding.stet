@@ -21,16 +21,29 @@ pub view GoldTiles(game: Game, beat: Beat, tiles: [List<Tile>], is_in_picture: B
       for number, tile in tiles[Int(team)] key number {
         if tile.is_in_picture != is_in_picture { continue }
         is_kindling = is_planning and at_lock.places[number].pile == :burned
-        <GoldTile tile={tile} shade={(number * number + number / 2) % 4} is_kindling={is_kindling}/>
+        shade = (number * number + number / 2) % 4
+        <GoldTile
+          tile={tile}
+          shade={shade}
+          is_kindling={is_kindling}
+          is_banked={is_banked_tile(game, beat, team, number)}
+        />
       }
     </g>
   }
 }
 
-view GoldTile(tile: Tile, shade: Int, is_kindling: Bool) {
+// The halo's tiles reach the chart before the beetles' do, so the banked ones are at the bottom.
+fn is_banked_tile(game: Game, beat: Beat, team: Team, number: Int) -> Bool {
+  place = visible_gold(game, team, beat).places[number]
+  place.pile == :spare and place.slot < game.banked(team)
+}
+
+view GoldTile(tile: Tile, shade: Int, is_kindling: Bool, is_banked: Bool) {
   <rect
     class="gold shade-{shade}"
     class.kindling={is_kindling}
+    class.banked={is_banked}
     x="-5"
     y="-5"
     width="10"
@@ -61,7 +74,8 @@ fn socket_outline(tile: Tile) -> Text {
 pub view Charts(game: Game, beat: Beat) {
   <rect class="wall" x="-2" y={picture_height} width={width + 4.0} height={full_height}/>
   for chart in Chart.all {
-    <g class="chart-{chart.name}">
+    has_key = chart == :spare and beat == :full_time and Team.all.any(team => game.banked(team) > 0)
+    <g class="chart-{chart.name}" class.keyed={has_key}>
       for team in Team.all {
         count = visible_gold(game, team, beat).count(chart.pile)
         is_unknown =
@@ -74,6 +88,9 @@ pub view Charts(game: Game, beat: Beat) {
         />
       }
       <text class="title" x={chart.center()} y={chart_floor + 52.0}>{chart.title}</text>
+      if has_key {
+        <text class="banked-key" x={chart.center()} y={chart_floor + 52.0} dx="14">"■ banked"</text>
+      }
     </g>
   }
 }

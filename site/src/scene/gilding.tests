@@ -78,3 +78,18 @@ test "in every game and at every beat, each stack matches its label, and every t
     for moment in Beat.all { expect_true_charts(played, moment) }
   }
 }
+
+test "in every game, the tiles marked as banked are as many as were, and came from the halo" {
+  set_time_limit(120s)
+  for pick in every_pick() {
+    played = Game(pick)
+    for team in Team.all {
+      before = played.lily(team, :far_leg).gold.places
+      numbers = List.filled_by(before.size, number => number)
+      marked = numbers.filter(number => is_banked_tile(played, :full_time, team, number))
+      expect marked.size == played.banked(team)
+        and marked.all(number => before[number].pile == :store)
+      expect not numbers.any(number => is_banked_tile(played, :far_leg, team, number))
+    }
+  }
+}

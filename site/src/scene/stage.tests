@@ -137,3 +137,29 @@ test "the fresh flowers are open in time for the last flight" {
   flowers = tab.bounding_boxes(css(".fresh"))
   for leg in 0..3 { expect flowers[leg].width > 1.4 * buds[leg].width }
 }
+
+test "all 66 of a lily's tiles fit in the Left over chart, with the banked ones marked" {
+  set_time_limit(120s)
+  tab = open_tab("/?lily=inter&season=0-0-0-0")
+  skip_to(tab, :full_time)
+  expect words(tab, ".venue, .account") == "Whisper Creek | 312 gold tiles = 312 charted"
+  expect per_team(tab, " .beetle")[0] == 0 and per_team(tab, " .banked")[0] == 6
+
+  (wall, plinth) =
+    (tab.bounding_box(css(".wall")), tab.bounding_boxes(css(".chart-spare .plinth"))[0])
+  stacked = tab.bounding_boxes(css(".team-inter .gold")).count(tile => {
+    wall.y < tile.y < plinth.y and plinth.x < tile.x + tile.width / 2.0 < plinth.x + plinth.width
+  })
+
+  expect stacked == 66 and words(tab, ".banked-key") == "■ banked"
+
+  skip_to(tab, :far_leg)
+  expect tab.count(css(".banked, .banked-key")) == 0
+}
+
+test "nothing is marked as banked on a single night, or in the last round" {
+  set_time_limit(120s)
+  tab = open_tab(each("/?pond=mirror&lily=real&heat=8&season=x", "/?lily=real&season=5-8-2-9-4"))
+  skip_to(tab, :full_time)
+  expect words(tab, ".clock") == "20:30" and tab.count(css(".banked, .banked-key")) == 0
+}

@@ -1,6 +1,7 @@
 // The match report: how the player did, and what every other heat would have done.
 import ../rules/game { Game, Outcome, Pick }
 import ../rules/lily { Heat, max_heat }
+import ../rules/pond { Team }
 import ./call { beetles, in_prose, names, tiles }
 
 pub data WhatIf { key heat: Heat, guests: Int, points: Int, outcome: Outcome }
@@ -25,6 +26,11 @@ pub fn headline(game: Game) -> Text {
     :drew => "{own} share the title"
     :lost => "Beaten by {names(game.champions())}"
   }
+}
+
+pub fn crowning(champions: [Team]) -> Text {
+  if champions is [champion] { return "{champion.title} are crowned champions!" }
+  "{names(champions)} are crowned joint champions!"
 }
 
 pub fn summary(game: Game) -> Text {

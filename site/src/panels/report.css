@@ -5,6 +5,10 @@ p { margin: 0.6rem 0 0; }
 .key { font-size: 0.85rem; color: var(--muted-foreground); }
 .advice { color: var(--foreground); }
 
+.crowning { container-type: inline-size; }
+.crowning h2 { margin-top: 0.7rem; font-size: min(2.3rem, 8.5cqw); text-align: center; }
+.crowning + header h2 { font-size: 1.2rem; color: inherit; }
+
 .banks { display: grid; grid-template-columns: repeat(5, 1fr); gap: 3px; margin: 0; text-align: center; }
 .banks div { padding-block: 0.3rem; border-radius: 2px; background: var(--secondary); }
 dt { font-size: 0.75rem; font-weight: 700; }

@@ -6,6 +6,7 @@ import ../rules/game { Game, Pick }
 import ../rules/gold { max_roots, usual_halo }
 import ../rules/pond { Pond, Team }
 import ../rules/season_table { Entry }
+import ../scene/trophy { Trophy }
 import ../scrolling
 import ./season_board { SeasonBoard }
 
@@ -15,7 +16,14 @@ fn start_over(pick: Pick) {
 }
 
 pub view Report(game: Game) {
+  live champions = league.season?.crowned_at(game, scrolling.reported) else []
+
   <div class="report" style.--tint={game.pick.team.color}>
+    if not @champions.is_empty() {
+      <div class="crowning">
+        <Trophy champions={@champions}/><h2>{verdict.crowning(@champions)}</h2>
+      </div>
+    }
     <header>
       <h2 class="verdict">{verdict.headline(game)}</h2>
       <p class="summary">{verdict.summary(game)}</p>

@@ -116,3 +116,32 @@ test "a whole season can be played by its buttons, and a new one starts from not
   expect words(tab, ".clock, .account b, h1 span") == "17:00 | 300 gold tiles | Round 1 of 5"
   expect words(tab, ".sheet td:nth-last-child(2)") == "0 | 0 | 0 | 0 | 0"
 }
+
+test "the last round's report crowns those ranked first, whoever won its pond" {
+  set_time_limit(120s)
+  tab = open_tab("/?lily=real&season=5-8-2-9")
+  skip_to(tab, :full_time)
+  expect tab.count(css(".trophy")) == 0 and tab.count("On to Gale Flats") == 1
+  for (heats, crowning, top_rows) in [
+    ("5-8-2-9-4", "Real Victoria are crowned champions!", "1 | Real | 41 | 5 | 2 | Inter | 36 | 2"),
+    (
+      "5-5-5-5-5",
+      "Inter Nymphaea are crowned champions!",
+      "1 | Inter | 37 | 3 | 2 | Real | 34 | 2",
+    ),
+    ("5-8-0-6-4", "Real Victoria are crowned champions!", "1 | Real | 37 | 3 | 2 | Inter | 37 | 2"),
+    (
+      "5-8-2-4-6",
+      "Inter and Real are crowned joint champions!",
+      "1 | Inter | 37 | 3 | 1 | Real | 37 | 3 | 3 | Padfield | 25",
+    ),
+  ] {
+    tab.visit("/?lily=real&season={heats}")
+    skip_to(tab, :full_time)
+    expect words(tab, ".crowning h2") == crowning and tab.count(css(".trophy")) == 1
+    expect words(tab, ".report tbody tr > :is(:nth-child(-n+2), :nth-child(n+8))")
+      .starts_with(top_rows)
+    skip_to(tab, :far_leg)
+    expect tab.count(css(".trophy")) == 0
+  }
+}

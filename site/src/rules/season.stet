@@ -6,7 +6,7 @@ import ./gold { Roots }
 import ./lily { Heat, max_heat }
 import ./pond { Pond, Team }
 import ./rulebook
-import ./season_table { Entry, Scores, table_of }
+import ./season_table { Entry, Scores, ranked_first, table_of }
 
 // `fixture` is the round in play, but for the player's heat.
 pub type Season { pub readonly finished: List<Game>, fixture: Pick }
@@ -44,6 +44,19 @@ pub fn Season.table_at(self, current: Game, beat: Beat) -> List<Entry> {
   var rounds = @finished.map(scores_of)
   if beat == :full_time { rounds.push(scores_of(current)) }
   table_of(rounds)
+}
+
+// Nobody is crowned until the last round's full time, and then just those who are ranked first.
+pub fn Season.crowned_at(self, current: Game, beat: Beat) -> List<Team> {
+  claim every team: Team {
+    result.has(team)
+      == (@finished.size == 4
+        and beat == :full_time
+        and any row in @table_at(current, beat) { row.team == team and row.rank == 1 })
+  }
+
+  if not @fixture.pond.is_last() or beat != :full_time { return [] }
+  ranked_first(@table_at(current, beat))
 }
 
 fn scores_of(played: Game) -> Scores {

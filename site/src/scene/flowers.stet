@@ -56,7 +56,7 @@ pub view Contenders(game: Game, now: Playhead) {
 }
 
 // The petals at the back are in shadow.
-view Petals(pieces: [Mosaic], colors: Ramp) {
+pub view Petals(pieces: [Mosaic], colors: Ramp) {
   shaded = Ramp { dark: colors.dark * 0.85, middle: colors.dark, bright: colors.middle }
 
   for at, piece in pieces key at {

@@ -89,7 +89,7 @@ pub fn Light.toward(self, other: Light, share: F64) -> Light {
 }
 
 // Each pond lends its own cast to the sky and the water.
-table cast_of(pond: Pond) -> Ramp? {
+pub table cast_of(pond: Pond) -> Ramp? {
   :mirror   => none
   :frost    => ramp(0x38486a, 0x8c9cbc, 0xe4ecff)
   :carnival => ramp(0x400c88, 0x8c20c8, 0xff80e0)

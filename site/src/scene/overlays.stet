@@ -65,15 +65,16 @@ pub view Captions(game: Game, beat: Beat) {
   }
 }
 
-const laurel_green = ramp(0x3f9a58, 0x8fe08a, 0xe4ffd8)
+pub const laurel_green = ramp(0x3f9a58, 0x8fe08a, 0xe4ffd8)
 
-fn wreath() -> Mosaic {
+// Two branches climb a circle from `start`, with a pair of leaves every `pitch` degrees.
+pub fn wreath(radius: F64, start: F64, pitch: F64, pairs: Int) -> Mosaic {
   var leaves = List<Mosaic>()
   for side in [-1.0, 1.0] {
-    for step in 0..6 {
-      angle = 96.0 - 15.0 * F64(step)
-      for reach in [80.0, 120.0] {
-        (from, to) = (polar(99.0, side * angle), polar(reach, side * (angle - 18.0)))
+    for step in 0..pairs {
+      angle = start - pitch * F64(step)
+      for reach in [radius - 19.0, radius + 21.0] {
+        (from, to) = (polar(radius, side * angle), polar(reach, side * (angle - 1.2 * pitch)))
         leaves.push(blade(Curve { from, bend: from.toward(to, 0.5), to }, 14.0, 2))
       }
     }
@@ -84,7 +85,7 @@ fn wreath() -> Mosaic {
 
 // A champion's empty halo is filled with laurel.
 pub view Laurels(game: Game, now: Playhead) {
-  live leaves = wreath()
+  live leaves = wreath(99.0, 96.0, 15.0, 6)
 
   strength = presence(now, :full_time, :full_time)
 

@@ -11,7 +11,7 @@ const husk = ramp(0x35604a, 0x9cc29a, 0xffffff)
 const white = ramp(0xa9b0cf, 0xeeeef6, 0xffffff)
 const pink = ramp(0xa81e5e, 0xf066a4, 0xffd0e4)
 
-table look_of(bloom: Bloom) -> Look {
+pub table look_of(bloom: Bloom) -> Look {
   :bud   => Look { openness: 0.0, scale: 0.8, colors: husk }
   :white => Look { openness: 1.0, scale: 1.0, colors: white }
   :shut  => Look { openness: 0.0, scale: 1.0, colors: white.toward(pink, 0.12) }

@@ -17,11 +17,15 @@ pub view Beetles(game: Game, now: Playhead) {
         guest = host.guests.get(seat) else :inside
         <g
           class="beetle"
+          class.outside={guest != :inside or pose.is_flying}
           class.scored={guest == :scored}
           class.ditched={guest is :ditched(_)}
           transform="translate({pose.at.x} {pose.at.y}) scale({pose.scale})"
         >
-          if guest is :ditched(_) { <ellipse class="splash" cy="2" rx="15" ry="7"/> }
+          if guest is :ditched(_) { <ellipse class="splash" cy="1" rx="14" ry="8"/> }
+          if guest == :scored {
+            <ellipse class="backing" rx="7.5" ry="10" transform="rotate({pose.angle})"/>
+          }
           <g transform="rotate({pose.angle})"><Body is_flying={pose.is_flying}/></g>
         </g>
       }

@@ -6,19 +6,20 @@ import ../rules/lily { Guest, last_leg }
 import ../rules/playhead { Playhead }
 import ../rules/pond { Team }
 import ../rules/standings { standing }
-import ./geometry { Curve, Point, ease, mix, point, scatter, spiral }
+import ./geometry { Curve, Point, ease, huddle, mix, point, scatter, spiral }
 import ./layout { berth, chamber, fresh_flowers, width }
 import ./petals { petal_share, progress_behind_petals }
 
 const flying_scale = 1.7
+const landed_scale = 1.35
 
 // Beetles that fail the first leg come down near home, and the others come down together.
 const home_splashes = [
-  point(292.0, 368.0), point(446.0, 404.0), point(600.0, 414.0), point(756.0, 404.0),
-  point(908.0, 368.0),
+  point(296.0, 346.0), point(448.0, 394.0), point(600.0, 418.0), point(752.0, 394.0),
+  point(904.0, 346.0),
 ]
 
-const far_splashes = [point(446.0, 332.0), point(700.0, 282.0)]
+const far_splashes = [point(440.0, 298.0), point(758.0, 288.0)]
 
 // A scale of 0 is a beetle that has burrowed out of sight, or is behind a rival's petals.
 pub data Pose { at: Point, angle: F64, scale: F64, is_flying: Bool = false }
@@ -74,35 +75,31 @@ fn in_forest(wave: Beat, team: Team, seat: Int) -> Pose {
 fn perch(game: Game, moment: Beat, team: Team, seat: Int) -> Pose? {
   guest = try game.lily(team, moment).guests.get(seat)
   angle = 70.0 * scatter(seed(team, seat) + 25) - 35.0
-  place = place_in_crowd(game, moment, team, seat)
   match guest {
     :inside => {
       at = berth(team) + chamber + spiral(seat, 9.2).flattened(0.8)
       Pose { at, angle, scale: if is_hidden(game, moment, team, seat) { 0.0 } else { 0.95 } }
     }
     :flying => Pose {
-      at: hovering(moment, team, seat, place),
+      at: hovering(moment, team, seat, place_in_crowd(game, moment, team, seat).0),
       angle,
       scale: flying_scale,
       is_flying: true,
     }
     :scored => {
+      (place, crowd) = place_in_crowd(game, moment, team, seat)
       fresh = fresh_flowers[last_leg(seat)]
+      at = fresh.foot + chamber * fresh.scale + huddle(place, crowd, 12.0).flattened(0.8)
+      Pose { at, angle, scale: landed_scale }
+    }
+    :ditched(leg) => {
+      (place, crowd) = place_in_crowd(game, moment, team, seat)
+      splash = if leg == 0 { home_splashes[Int(team)] } else { far_splashes[leg - 1] }
       Pose {
-        at: fresh.foot + (chamber + spiral(place, 11.0).flattened(0.7)) * fresh.scale,
-        angle,
-        scale: 1.15 * fresh.scale,
+        at: splash + huddle(place, crowd, 16.0).flattened(0.5),
+        angle: angle + 90.0,
+        scale: landed_scale,
       }
-    }
-    :ditched(0) => Pose {
-      at: home_splashes[Int(team)] + spiral(seat, 14.0).flattened(0.35),
-      angle: angle + 90.0,
-      scale: 0.9,
-    }
-    :ditched(leg) => Pose {
-      at: far_splashes[leg - 1] + spiral(place, 17.0).flattened(0.35),
-      angle: angle - 90.0,
-      scale: 0.8,
     }
   }
 }
@@ -118,23 +115,24 @@ fn is_hidden(game: Game, moment: Beat, team: Team, seat: Int) -> Bool {
 fn hovering(moment: Beat, team: Team, seat: Int, place: Int) -> Point {
   match moment {
     :take_off => berth(team) + point(0.0, -150.0) + spiral(seat, 22.0).flattened(0.62)
-    :near_leg => point(570.0, 226.0) + spiral(place, 22.0).flattened(0.55)
-    else => point(480.0, 170.0) + spiral(place, 22.0).flattened(0.62)
+    :near_leg => point(590.0, 100.0) + spiral(place, 22.0).flattened(0.55)
+    else => point(520.0, 110.0) + spiral(place, 22.0).flattened(0.62)
   }
 }
 
-// Counts the beetles of any team that come before this one and have met the same fate.
-fn place_in_crowd(game: Game, moment: Beat, team: Team, seat: Int) -> Int {
+// Counts the beetles that have come to the same spot: those before this one, and all of them.
+fn place_in_crowd(game: Game, moment: Beat, team: Team, seat: Int) -> (Int, Int) {
   fate = game.lily(team, moment).guests[seat]
-  var place = 0
+  var place = 0, crowd = 0
   for other_team in Team.all {
+    if fate is :ditched(0) and other_team != team { continue }
     for other_seat, other in game.lily(other_team, moment).guests {
-      if (other_team, other_seat) == (team, seat) { return place }
+      if other_team == team and other_seat == seat { place = crowd }
       if other == fate and (fate != :scored or last_leg(other_seat) == last_leg(seat)) {
-        place += 1
+        crowd += 1
       }
     }
   }
 
-  place
+  (place, crowd)
 }

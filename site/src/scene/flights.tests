@@ -59,7 +59,7 @@ test "Dynamo isn't empty when its pink petals have nearly opened" {
   }
 }
 
-fn is_in_flower(at: Point, foot: Point, scale: F64) -> Bool {
+pub fn is_in_flower(at: Point, foot: Point, scale: F64) -> Bool {
   (at - foot - chamber * scale).length() < 60.0 * scale
 }
 

@@ -48,3 +48,11 @@ pub fn scatter(seed: Int) -> F64 {
 pub fn spiral(index: Int, spacing: F64) -> Point {
   polar(spacing * (F64(index) + 0.5).sqrt(), 137.508 * F64(index))
 }
+
+// Packs `count` things into a circle from left to right, so that a run of them makes a band.
+pub fn huddle(index: Int, count: Int, spacing: F64) -> Point {
+  share = (2.0 * F64(index) + 1.0) / F64(count) - 1.0
+  x = 0.8 * share + 0.2 * share.powi(3)
+  y = 2.0 * (0.5 + 0.618034 * F64(index)).floor_mod(1.0) - 1.0
+  point(x, y * (1.0 - x * x).sqrt()) * (spacing * F64(count).sqrt())
+}

@@ -16,13 +16,13 @@ const berths = [
 pub fn berth(team: Team) -> Point { berths[Int(team)] }
 pub fn halo_center(team: Team) -> Point { berth(team) + point(0.0, -32.0) }
 
-pub data FreshFlower { foot: Point, scale: F64 }
+pub data FreshFlower { title: Text, foot: Point, scale: F64 }
 
 // There's one for each leg of the last flight, each further off than the one before.
 pub const fresh_flowers = [
-  FreshFlower { foot: point(600.0, 362.0), scale: 0.66 },
-  FreshFlower { foot: point(340.0, 284.0), scale: 0.56 },
-  FreshFlower { foot: point(850.0, 252.0), scale: 0.48 },
+  FreshFlower { title: "Near", foot: point(600.0, 352.0), scale: 0.9 },
+  FreshFlower { title: "Middle", foot: point(290.0, 268.0), scale: 0.8 },
+  FreshFlower { title: "Far", foot: point(880.0, 244.0), scale: 0.7 },
 ]
 
 // Where the guests sit, from the foot of a full-sized flower.

@@ -8,6 +8,7 @@ import ./camera { camera_at }
 import ./flowers { Contenders, FreshFlowers }
 import ./geometry { stepped }
 import ./gilding { Charts, GoldTiles, Sockets }
+import ./landings { Landings }
 import ./layout { full_height, picture_height, width }
 import ./light { light_at }
 import ./overlays { Captions, Laurels, Scent }
@@ -36,6 +37,7 @@ pub view Stage(game: Game, now: Playhead) {
       <Laurels game={game} now={now}/>
       <Contenders game={game} now={now}/>
       <Captions game={game} beat={now.beat}/>
+      <Landings game={game} beat={now.beat}/>
       <Beetles game={game} now={now}/>
     </g>
     <GoldTiles game={game} beat={now.beat} tiles={@tiles} is_in_picture={true}/>

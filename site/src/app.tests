@@ -81,6 +81,14 @@ test "the page fits a small phone, a phone on its side and a laptop" {
   }
 }
 
+test "random use never breaks a season" {
+  set_time_limit(120s)
+  tab = open_tab("/?lily=dynamo&season=4-8-2-6")
+  tab.set_frame_rate(4)
+  tab.run_random_steps(30)
+  expect words(tab, ".account b") == "{tab.count(css(".gold"))} gold tiles"
+}
+
 test "random use never breaks the page" {
   set_time_limit(120s)
   tab = open_tab("/")

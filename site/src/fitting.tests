@@ -3,8 +3,8 @@ import test_tabs { BoundingBox, BrowserTab, css, open_tab, wait }
 import ./commentary/script { call_at }
 import ./rules/beat { Beat }
 import ./rules/game { Game }
-import ./rules/picks { every_single_night }
-import ./viewer { skip_to }
+import ./rules/picks { every_pick }
+import ./viewer { address_of, skip_to }
 
 with test_tabs
 
@@ -51,13 +51,17 @@ fn call_length(played: Game, moment: Beat) -> Int {
 
 test "at any size, the standings and the longest call of each beat are shown in full" {
   set_time_limit(1200s)
-  games = every_single_night().map(pick => Game(pick))
+  lengths = every_pick().map(pick => {
+    played = Game(pick)
+    (pick, Beat.all.map(moment => call_length(played, moment)))
+  })
+
   tab = open_tab("/")
   tab.set_frame_rate(10)
   tab.set_reduced_motion(true)
   for moment in Beat.all[1..] {
-    pick = (games.max_by(played => call_length(played, moment)) else panic("there's no game")).pick
-    tab.visit("/?pond={pick.pond.name}&lily={pick.team.name}&heat={pick.heat}")
+    (pick, _) = lengths.max_by(calls => calls.1[Int(moment)]) else panic("there's no game")
+    tab.visit(address_of(pick))
     skip_to(tab, moment)
     for (width, height) in window_sizes(Int(moment), 2) {
       window = resize(tab, width, height)
@@ -94,5 +98,24 @@ test "at any size, nothing runs off the side, and each control is wide enough fo
         expect control.width >= 44.0
       }
     }
+  }
+}
+
+test "at any size, a season's opening screen and report fit, and the trophy is seen whole" {
+  set_time_limit(300s)
+  tab = open_tab(each("/?lily=sporting&season=4-8-5-6", "/?lily=padfield&season=4-8-5-6-5"))
+  tab.set_frame_rate(10)
+  for (width, height) in window_sizes(1, 2) {
+    window = resize(tab, width, height)
+    skip_to(tab, :afternoon)
+    expect holds(window, tab.bounding_box("Leave the season"))
+    skip_to(tab, :full_time)
+    tab.click("Read the match report")
+    wait(100ms)
+    for part in ["html", ".story", ".season-board div", ".choice", ".report h2"] {
+      expect not tab.overflows_horizontally(css(part))
+    }
+
+    for box in tab.bounding_boxes(css(".report > :first-child")) { expect holds(window, box) }
   }
 }

@@ -89,3 +89,18 @@ test "the keys that press Play's button start it and stop it" {
     expect tab.is_visible("Play")
   }
 }
+
+test "in a season's night, no key leaves the season or changes the pick" {
+  set_time_limit(180s)
+  tab = open_tab("/?lily=real&season=5")
+  tab.set_frame_rate(10)
+  for control in ["Leave the season", "Real Victoria", "Heat"] {
+    for key in ["enter", "space", "down", "right"] {
+      skip_to(tab, :afternoon)
+      tab.focus(control)
+      turn_wheel(tab, 3000.0)
+      press(tab, key)
+      expect tab.address() == "/?lily=real&season=5"
+    }
+  }
+}

@@ -24,7 +24,10 @@ fn expect_round_trip(tab: BrowserTab, pick: Pick) {
   tab.type("Heat", "{pick.heat}")
   expect tab.address() == "/?pond={pick.pond.name}&lily={pick.team.name}&heat={pick.heat}"
 
-  first = 900 + 88 * (5 * Int(pick.pond) + Int(pick.team)) + 8 * pick.heat
+  scroll_there_and_back(tab, 900 + 88 * (5 * Int(pick.pond) + Int(pick.team)) + 8 * pick.heat, 300)
+}
+
+fn scroll_there_and_back(tab: BrowserTab, first: Int, tile_count: Int) {
   stops = [0] + List.filled_by(5, stop => first + 2200 * stop) + [full_time]
   var seen = List<Sight>()
   for stop in 1..stops.size {
@@ -32,10 +35,10 @@ fn expect_round_trip(tab: BrowserTab, pick: Pick) {
     turn_wheel(tab, F64(stops[stop] - stops[stop - 1]))
   }
 
-  expect words(tab, ".account") == "300 gold tiles = 300 charted"
+  expect words(tab, ".account") == "{tile_count} gold tiles = {tile_count} charted"
   for stop, sight in reverse seen {
     turn_wheel(tab, F64(stops[stop] - stops[stop + 1]))
-    expect sight.tiles.size == 300 and look_at(tab) == sight
+    expect sight.tiles.size == tile_count and look_at(tab) == sight
   }
 }
 
@@ -52,6 +55,20 @@ test "scrolling back returns every tile and every word, for each lily on each po
   for team in Team.all {
     // Each heat comes up at least twice.
     expect_round_trip(tab, Pick { pond: venue, team, heat: (5 * Int(venue) + Int(team)) * 4 % 11 })
+  }
+}
+
+test "scrolling back returns every tile and every word, in each round of a season" {
+  set_time_limit(300s)
+  for round, (address, tile_count) in [
+    ("/?lily=real&season=5", 300), ("/?lily=real&season=5-8", 308),
+    ("/?lily=inter&season=0-0-9", 312), ("/?lily=inter&season=0-0-0-0", 312),
+    ("/?lily=real&season=5-8-2-9-4", 308),
+  ] {
+    tab = open_tab(address)
+    tab.set_frame_rate(10)
+    scroll_there_and_back(tab, 1000 + 410 * round, tile_count)
+    tab.close()
   }
 }
 

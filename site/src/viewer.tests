@@ -1,6 +1,17 @@
 // Steps that the page tests share.
 import test_tabs { BrowserTab, css, wait }
 import ./rules/beat { Beat }
+import ./rules/game { Pick }
+import ./rules/season_model { every_fixture }
+
+pub fn address_of(pick: Pick) -> Text {
+  if not pick.is_in_season {
+    return "/?pond={pick.pond.name}&lily={pick.team.name}&heat={pick.heat}"
+  }
+
+  earlier = every_fixture().get(Pick { ..pick, heat: 0 }) else panic("no season has this round")
+  "/?lily={pick.team.name}&season={earlier.map(heat => "{heat}-").join("")}{pick.heat}"
+}
 
 pub fn skip_to(tab: BrowserTab, moment: Beat) {
   tab.type("Time", "{Int(moment)}")

@@ -6,6 +6,7 @@ limits site
 
   // The claims that keep a catch secret wouldn't notice code that played the pick again to learn it.
   only site/src/league, site/src/rules/season, site/src/commentary/verdict may use site/src/rules/game.Game.new
+  only site/src/rules/season may use site/src/rules/game.backed_points
   only site/src/league may use site/src/rules/season.Season.new
   only site/src/rules/game may use site/src/rules/swarm.share_swarm
   only site/src/panels/report may use site/src/commentary/verdict.stet

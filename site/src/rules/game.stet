@@ -64,6 +64,7 @@ fn play_out(pick: Pick, tallies: [List<Int>]) -> Game {
   proved require are_tallies(tallies)
   claim result.pick == pick
   claim every at, beat in tally_beats { catches_at(result, beat) == tallies[at] }
+  claim every team: Team { result.history[Int(team)] == life_of(pick, tallies, team) }
 
   var history = List<List<Lily>>()
   for done, team in Team.all {
@@ -74,11 +75,26 @@ fn play_out(pick: Pick, tallies: [List<Int>]) -> Game {
         and every at, beat in tally_beats { life[Int(beat)].guests.size == tallies[at][berth] }
     }
 
-    counts = tallies.map(catches => catches[done])
-    history.push(live_through(pick.pond, pick.heat_of(team), pick.roots_of(team), counts))
+    invariant every berth, life in history { life == life_of(pick, tallies, Team.all[berth]) }
+
+    history.push(life_of(pick, tallies, team))
   }
 
   Game { pick, history }
+}
+
+fn life_of(pick: Pick, tallies: [List<Int>], team: Team) -> List<Lily> {
+  proved require are_tallies(tallies)
+
+  counts = tallies.map(catches => catches[Int(team)])
+  live_through(pick.pond, pick.heat_of(team), pick.roots_of(team), counts)
+}
+
+// This plays only the backed lily, which is a fifth of the work. A season's last round needs 44.
+pub fn backed_points(pick: Pick) -> Int {
+  claim result == Game(pick).final_points(pick.team)
+
+  life_of(pick, share_swarm(pick), pick.team)[Int(Beat.full_time)].points()
 }
 
 pub fn Game.lily(self, team: Team, beat: Beat) -> read Lily { @history[Int(team)][Int(beat)] }

@@ -1,7 +1,7 @@
 // Five rounds, one on each pond. A Season is made from the heats of the finished rounds alone, so
 // the heat of the round in play can't reach them, the halos or the challenger.
 import ./beat { Beat }
-import ./game { Challenger, Game, Pick }
+import ./game { Challenger, Game, Pick, backed_points }
 import ./gold { Roots }
 import ./lily { Heat, max_heat }
 import ./pond { Pond, Team }
@@ -86,9 +86,9 @@ fn fixture_after(finished: [Game], team: Team) -> Pick {
 fn best_heat(pond: Pond, roots: [Roots; 5], team: Team) -> Heat {
   claim is_best_heat(pond, roots, team, result)
 
-  var best: Heat = 0, most = trial_points(pond, roots, team, 0)
+  var best: Heat = 0, most = backed_points(Pick { pond, team, heat: 0, roots })
   for heat in 1..=max_heat {
-    points = trial_points(pond, roots, team, heat)
+    points = backed_points(Pick { pond, team, heat, roots })
     if points > most { (best, most) = (heat, points) }
   }
 
@@ -96,7 +96,7 @@ fn best_heat(pond: Pond, roots: [Roots; 5], team: Team) -> Heat {
 }
 
 // What a lily would score if the other four played their usual heats.
-fn trial_points(pond: Pond, roots: [Roots; 5], team: Team, heat: Heat) -> Int {
+spec fn trial_points(pond: Pond, roots: [Roots; 5], team: Team, heat: Heat) -> Int {
   Game(Pick { pond, team, heat, roots }).final_points(team)
 }
 

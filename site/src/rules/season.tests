@@ -37,7 +37,8 @@ test "a single night banks nothing, and nor does the last round" {
 test "the challenger takes the lower of two best heats, wherever the player's is set" {
   second = Season(:real, [5]).pick(each(0..=10))
   expect second.challenger == Challenger { team: :inter, heat: 7 }
-  expect trial_points(:frost, second.roots, :inter, each(7, 8)) == 7
+  expect backed_points(Pick { pond: :frost, team: :inter, heat: each(7, 8), roots: second.roots })
+    == 7
 }
 
 test "of two level rivals, the one on the left is the challenger" {

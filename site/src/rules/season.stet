@@ -18,17 +18,20 @@ pub fn Season.new(team: Team, heats: [Heat]) -> Season {
   claim result.fixture.team == team
   claim result.finished.map(played => played.pick.heat) == heats
 
-  var finished = List<Game>()
-  for heat in heats {
-    finished.push(Game(Pick { ..fixture_after(finished, team), heat }))
+  // Each round follows from its own heat and the rounds before it, so no later one can change it.
+  claim every round, played in result.finished {
+    played == next_round(result.finished[..round], team, heats[round])
   }
+
+  var finished = List<Game>()
+  for heat in heats { finished.push(next_round(finished, team, heat)) }
 
   fixture = fixture_after(finished, team)
   Season { finished, fixture }
 }
 
 pub fn Season.pick(self, heat: Heat) -> Pick {
-  claim result.heat == heat and comes_next(@finished, result)
+  claim result.heat == heat and result.team == @fixture.team and comes_next(@finished, result)
 
   Pick { ..@fixture, heat }
 }
@@ -69,6 +72,12 @@ fn for_each_team<T>(figure: fn(Team) -> T) -> [T; 5] {
   [figure(:inter), figure(:dynamo), figure(:real), figure(:sporting), figure(:padfield)]
 }
 
+fn next_round(finished: [Game], team: Team, heat: Heat) -> Game {
+  proved require every played in finished { played.pick.team == team }
+
+  Game(Pick { ..fixture_after(finished, team), heat })
+}
+
 fn fixture_after(finished: [Game], team: Team) -> Pick {
   require finished.size < Pond.all.size
   proved require every played in finished { played.pick.team == team }
@@ -86,9 +95,15 @@ fn fixture_after(finished: [Game], team: Team) -> Pick {
 fn best_heat(pond: Pond, roots: [Roots; 5], team: Team) -> Heat {
   claim is_best_heat(pond, roots, team, result)
 
-  var best: Heat = 0, most = backed_points(Pick { pond, team, heat: 0, roots })
+  var best: Heat = 0, most = trial_points(pond, roots, team, 0)
   for heat in 1..=max_heat {
-    points = backed_points(Pick { pond, team, heat, roots })
+    invariant best < heat and most == trial_points(pond, roots, team, best)
+    invariant every other: Heat {
+      margin = most - trial_points(pond, roots, team, other)
+      other >= heat or (if other < best { margin > 0 } else { margin >= 0 })
+    }
+
+    points = trial_points(pond, roots, team, heat)
     if points > most { (best, most) = (heat, points) }
   }
 
@@ -96,8 +111,8 @@ fn best_heat(pond: Pond, roots: [Roots; 5], team: Team) -> Heat {
 }
 
 // What a lily would score if the other four played their usual heats.
-spec fn trial_points(pond: Pond, roots: [Roots; 5], team: Team, heat: Heat) -> Int {
-  Game(Pick { pond, team, heat, roots }).final_points(team)
+fn trial_points(pond: Pond, roots: [Roots; 5], team: Team, heat: Heat) -> Int {
+  backed_points(Pick { pond, team, heat, roots })
 }
 
 // "The season" in README.md, as the round that has to follow these finished ones.

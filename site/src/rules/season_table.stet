@@ -20,18 +20,27 @@ fn sort_key(rounds: [Scores], team: Team) -> (Int, Int) {
   (-total(rounds, team), -ponds_won(rounds, team))
 }
 
-spec fn is_ahead(one: Entry, other: Entry) -> Bool {
-  one.total > other.total or (one.total == other.total and one.ponds_won > other.ponds_won)
+spec fn is_ahead(rounds: [Scores], one: Team, other: Team) -> Bool {
+  lead = total(rounds, one) - total(rounds, other)
+  lead > 0 or (lead == 0 and ponds_won(rounds, one) > ponds_won(rounds, other))
 }
 
-fn entry(rounds: [Scores], team: Team) -> Entry {
-  Entry {
-    team,
-    rank: 1 + Team.all.count(other => sort_key(rounds, other) < sort_key(rounds, team)),
-    points: rounds.map(scores => scores[Int(team)]),
-    total: total(rounds, team),
-    ponds_won: ponds_won(rounds, team),
-  }
+// Lilies that are level are listed from left to right.
+spec fn is_listed_before(rounds: [Scores], one: Team, other: Team) -> Bool {
+  is_ahead(rounds, one, other) or (not is_ahead(rounds, other, one) and Int(one) < Int(other))
+}
+
+fn rank(rounds: [Scores], team: Team) -> Int {
+  claim result == 1 + Team.all.count(other => is_ahead(rounds, other, team))
+
+  1 + Team.all.count(other => sort_key(rounds, other) < sort_key(rounds, team))
+}
+
+fn listing(rounds: [Scores]) -> List<Team> {
+  claim is_permutation(result, Team.all)
+  claim every at in 1..result.size { is_listed_before(rounds, result[at - 1], result[at]) }
+
+  Team.all.sorted_by(team => sort_key(rounds, team))
 }
 
 pub fn table_of(rounds: [Scores]) -> List<Entry> {
@@ -45,18 +54,30 @@ pub fn table_of(rounds: [Scores]) -> List<Entry> {
         == rounds.count(scores => not scores.any(other => other > scores[Int(row.team)]))
   }
 
-  claim every row in result { row.rank == 1 + result.count(other => is_ahead(other, row)) }
-
-  // Lilies that are level are listed from left to right.
-  claim every at in 1..result.size {
-    is_ahead(result[at - 1], result[at])
-      or (not is_ahead(result[at], result[at - 1])
-        and Int(result[at - 1].team) < Int(result[at].team))
+  // The ranks and the order go by the figures that are shown.
+  claim every row in result {
+    row.total == total(rounds, row.team)
+      and row.ponds_won == ponds_won(rounds, row.team)
+      and row.rank == rank(rounds, row.team)
   }
 
-  Team.all.sorted_by(team => sort_key(rounds, team)).map(team => entry(rounds, team))
+  claim every at in 1..result.size {
+    is_listed_before(rounds, result[at - 1].team, result[at].team)
+  }
+
+  listing(rounds).map(team => Entry {
+    team,
+    rank: rank(rounds, team),
+    points: rounds.map(scores => scores[Int(team)]),
+    total: total(rounds, team),
+    ponds_won: ponds_won(rounds, team),
+  })
 }
 
 pub fn ranked_first(entries: [Entry]) -> List<Team> {
+  claim every team: Team {
+    result.has(team) == any row in entries { row.team == team and row.rank == 1 }
+  }
+
   entries.filter(row => row.rank == 1).map(row => row.team)
 }

@@ -17,9 +17,6 @@ pub proof fn keeps_its_tiles(game: Game, team: Team, beat: Beat) {
   claim game.pick.halo_of(team) == 60 + game.pick.roots[Int(team)] <= 66
   claim game.lily(team, :afternoon).gold.count(:store) == game.pick.halo_of(team)
   claim game.lily(team, beat).gold.places.size == game.pick.halo_of(team)
-
-  follows_timetable(game, team, :afternoon)
-  follows_timetable(game, team, beat)
 }
 
 // The halo never runs out during the waves, so the burn tells nothing but the heat.
@@ -41,7 +38,6 @@ pub proof fn only_burns_at_dusk(game: Game, team: Team, beat: Beat) {
   claim game.lily(team, beat).gold.eaten() == 0
 
   follows_timetable(game, team, beat)
-  follows_timetable(game, team, beat.previous())
   if beat != :afternoon { only_burns_at_dusk(game, team, beat.previous()) }
 }
 

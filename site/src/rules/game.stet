@@ -167,7 +167,6 @@ fn live_through(pond: Pond, heat: Heat, roots: Roots, counts: [Int]) -> List<Lil
     invariant life.size == done
       and is_fair(pond, heat, roots, life)
       and keeps_guests_locked_in(life)
-    invariant lily.heat == heat and lily.gold.roots == roots
     invariant lily.bloom == bloom_at(Beat.all[max(done - 1, 0)])
     invariant if done == 0 { is_fresh(lily) } else { lily == life[done - 1] }
     invariant every at in 0..done { life[at].guests.size == arrived_by(Beat.all[at], counts) }

@@ -15,15 +15,10 @@ pub fn is_sealed(game: Game, team: Team, beat: Beat) -> Bool {
 
 // A sealed lily's tiles stay where they were last seen.
 pub fn visible_gold(game: Game, team: Team, beat: Beat) -> read Gold {
-  claim result.roots == game.pick.roots[Int(team)] by {
-    follows_timetable(game, team, beat)
-    follows_timetable(game, team, :lock)
-  }
+  claim result.roots == game.pick.roots[Int(team)] by { follows_timetable(game, team, :lock) }
 
   claim is_sealed(game, team, beat) or result == game.lily(team, beat).gold
-  claim if is_sealed(game, team, beat) { result == game.lily(team, :rush).gold } by {
-    follows_timetable(game, team, :lock)
-  }
+  claim if is_sealed(game, team, beat) { result == game.lily(team, :rush).gold }
 
   game.lily(team, if is_sealed(game, team, beat) { :lock } else { beat }).gold
 }

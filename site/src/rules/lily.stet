@@ -136,6 +136,8 @@ fn Lily.fly(edit self, leg: Int, cost: Int) {
 
   for seat in 0..@guests.size {
     invariant rulebook.have_paid(old self, self, seat, :fliers, cost, :flown)
+
+    // Those in earlier seats have flown the leg, and the rest are as they were.
     invariant every other, guest in old @guests {
       if other < seat {
         rulebook.has_flown(

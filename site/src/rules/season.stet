@@ -97,6 +97,7 @@ fn best_heat(pond: Pond, roots: [Roots; 5], team: Team) -> Heat {
 
   var best: Heat = 0, most = trial_points(pond, roots, team, 0)
   for heat in 1..=max_heat {
+    // `best` is the lowest of the best heats that have been tried.
     invariant best < heat and most == trial_points(pond, roots, team, best)
     invariant every other: Heat {
       margin = most - trial_points(pond, roots, team, other)

@@ -87,7 +87,6 @@ pub proof fn standings_keep_the_secret(one: Game, other: Game, beat: Beat) {
   claim running_order(one, beat) == running_order(other, beat)
   claim standings_at(one, beat) == standings_at(other, beat)
 
-  prove every team: Team { merit(one, team, beat) == merit(other, team, beat) }
   prove every team: Team { standing(one, team, beat) == standing(other, team, beat) } by {
     row_keeps_the_secret(one, other, team, beat)
   }

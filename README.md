@@ -2,7 +2,7 @@
 
 A scrolling mosaic that reports two nights on a pond as a tournament between five giant water lilies. It's a page of HTML and SVG, written in Stet. Stet's pages are experimental, and this one has only been tried in Chromium.
 
-Pick a pond, back a lily, set its heat, and scroll. You can also press Play, or drag the time slider. A jacana and a caiman call the game, and the match report shows what every other heat would have scored. Your pick is kept in the address, so a link shows a friend the same night.
+Pick a pond, back a lily, set its heat, and scroll. You can also press Play, or drag the time slider. A jacana and a caiman call the game, and the match report shows what every other heat would have scored. Your pick is kept in the address, so a link shows a friend the same night. Or play a season, which crosses all five ponds and ends with a trophy.
 
 The wheel, a finger, the scroll bar and the scrolling keys all take over from Play. From 18:00 the opening screen takes no keys, so scroll back to it to change your pick.
 
@@ -12,7 +12,7 @@ The page fits any window of at least 320 by 550, either way up. Resizing the win
     stet prove          # proves the claims
     stet test           # runs the tests, some of them in Chromium
 
-One slow test, which scrolls through all 275 games and back, only runs with `stet test --browser --only 275`.
+One slow test, which scrolls through all 275 single nights and back, only runs with `stet test --browser --only 275`.
 
 ## The game
 
@@ -35,7 +35,7 @@ The ponds and all of their figures are made up, and there's no luck in the resul
 - **What may give a catch away.** A catch may show as the petals part, from 18:02, while the standings still say "9 + ?". A patient viewer may count the rush, since each beetle flies to its real flower. The clues may settle a catch, for someone who knows their errors.
 - **Meals.** There are six, at 22:00, 00:00, 02:00, 06:00, 12:00 and 15:30. At each, every guest eats one tile from the halo. They're served in the order in which they arrived, starting from the first at every meal, so when tiles run short the last to arrive go without.
 - **The cold.** A flower is as warm as the night's low plus its heat. At 04:00, each guest shivers away one tile for each degree that its flower is below 26°C, or all that it has eaten if that's less.
-- **The last flight.** In the order in which they arrived, a lily's guests take turns to head for the near, the middle and the far white flower. The leg to the near one costs the pond's crossing, and each leg after it one tile. A beetle that can pay for all of its legs scores a point for the lily whose pollen it wears. One that can't pay for a leg spends what it has, and ditches there. The three flowers are labelled with their cost in tiles, and the picture shows whose beetles land and whose ditch.
+- **The last flight.** In the order in which they arrived, a lily's guests take turns to head for the near, the middle and the far white flower. The leg to the near one costs the pond's crossing, and each leg after it one tile. A beetle that can pay for all of its legs scores a point for the lily whose pollen it wears. One that can't pay for a leg spends what it has, and ditches there. From 18:30 the three flowers are labelled with their cost in tiles. Beetles fly in their lily's color, each flower counts those that have landed by lily, and each lily shows how many of its own have ditched.
 - **The standings.** They go by beetles caught, and from 19:15 on the second night by points. From the rush until the reopening they go by the count at 20:00, even for your lily, and give no ranks. So your 13 can sit below a rival's "8 + ?", and the caption says "in order of the 20:00 count". Teams that are level share a rank, and are listed from left to right.
 - **Full time.** The tiles that are still in a halo or a beetle are left over. The lily with the most points wins, and lilies that are level share the title.
 
@@ -52,38 +52,43 @@ A single night is the default. "Play a season" starts five rounds, one on each p
 
 ## The rules that it keeps
 
-There are 275 games in all (5 ponds, 5 lilies and 11 heats), so "in every game" below means that a test plays each one. What's proved holds for all five lilies, backed or not.
+There are 275 single nights (5 ponds, 5 lilies and 11 heats), and all the seasons between them come to 1,221 different rounds. "In every game" below means that a test plays each of those 1,496. What's proved of a night holds in every round too, and for all five lilies, backed or not.
 
 | Rule | Proved | Only tested |
 |-|-|-|
-| Every gold tile is accounted for | A lily always has 60 tiles, with no two in one place and no gap in a pile. Each burn, meal, shiver and leg of the flight comes at its point in the night, and moves just the number of tiles given above, to or from the right beetles. Nothing else moves any until full time, and no tile goes back to a halo, passes between beetles or leaves a chart. A shut rival's piles on show are as the rush left them. The parts of the account always add up to 300, and at full time all 300 are charted. | In every game and at every beat, that 300 are drawn, that each stack matches its label, that the label is right, and that each other tile is in its own halo or on the beetle that ate it. Between beats, the labels and the account wait for the next. |
+| Every gold tile is accounted for | A lily always has 60 tiles plus the roots that it came with, with no two in one place and no gap in a pile. Each burn, meal, shiver and leg of the flight comes at its point in the night, and moves just the number of tiles given above, to or from the right beetles. Nothing else moves any until full time, and no tile goes back to a halo, passes between beetles or leaves a chart. A shut rival's piles on show are as the rush left them. The parts of the account always add up to 300 plus those roots, and at full time all are charted. | In every game and at every beat, that all are drawn, that each stack fits its chart and matches its label, that the label is right, and that each other tile is in its own halo or on the beetle that ate it. Between beats, the labels and the account wait for the next. |
 | Beetles choose the most tempting flower | Each wave has its size. After it, the last of it into each flower wouldn't rather be the next into another, and ties have gone to the left. | In every game, that this is where they get to by choosing one at a time. |
-| Scrolling back returns each tile | | The picture is worked out from the pick and the scroll position alone. A browser test scrolls to full time and back, and compares all 300 tiles, the labels, the standings and the commentary at six stops. It plays 25 games, which have each lily on each pond, and every heat. All 275 are only played on request. |
+| Scrolling back returns each tile | | The picture is worked out from the pick and the scroll position alone. A browser test scrolls to full time and back, and compares all the tiles, the labels, the standings and the commentary at six stops. It plays 25 single nights, which have each lily on each pond, and every heat, and a season's round on each pond. All 275 single nights are only played on request. |
 | Changing the window's size never changes the moment | | Browser tests draw sizes and moments, and check the clock, standings and commentary in every frame, the tiles, the scroll position and Play's pace. No real phone has been tried. |
 | In the night, no key changes the pick, and Tab keeps the beat | | Browser tests try the scrolling keys from each control of the opening screen, and Tab round the page at every beat. |
-| The latest call and the controls fit the window | | Browser tests take each beat's longest call, at the tightest sizes and at drawn ones. Other fonts may wrap differently. |
+| The latest call and the controls fit the window | | Browser tests take each beat's longest call, at the tightest sizes and at drawn ones. They check a season's screens at such sizes too. Other fonts may wrap differently. |
 | No beetle leaves a closed flower | Whatever happens, in any order, a flower's guests don't change unless it's open both before and after. Until it has turned pink, all who came in are still inside. | That your beetles are placed behind the shut petals, in every game, and that a shut rival's aren't drawn. |
 | A rival's full catch isn't shown before the reopening | Take two games that differ only in what the rivals caught in the rush. Until the reopening, they have the same account, the same number of tiles in each pile on show, and the same standings in the same order. If the clues so far read the same, they have the same commentary too. | In every game, that the charts, the tiles, the beetles and the scent are drawn just as in four such games, from 20:40 until the petals start to part. That the captions and the table add nothing but the heat and the clues. That a rival's counted beetles are in sight just while it's open, and those of the rush only as they fly in and once the petals part. |
-| Only dusted beetles score, and only if they're fed | A flower sheds its pollen before it turns pink, and nobody has a point before the last flight. A beetle scores if it sets out with the tiles for all of its legs, and ditches if not. A lily's points are the number that score, and the title goes to just those with the most. | In every game, the match report's figures, winners and advice, and that just the beetles that scored are placed in the fresh flowers. |
+| Only dusted beetles score, and only if they're fed | A flower sheds its pollen before it turns pink, and nobody has a point before the last flight. A beetle scores if it sets out with the tiles for all of its legs, and ditches if not. A lily's points are the number that score, and the title goes to just those with the most. | In every game, the match report's figures, winners and any advice, and that just the beetles that scored are placed in the fresh flowers and counted there. In two, the signs as the browser draws them. |
 | The standings follow the night | The running order has each team once, in the order given above and with the right rank. A row's points, its ditched beetles and any exact count are the simulation's. A rival's count is inexact from the rush until the reopening, and only then. The 9 in "9 + ?" is its count at 20:00, and no more than its catch. Those ranked first at full time are the champions. | In every game, the text of each line. In a few, the table as the browser draws it. |
 | The commentary follows the night | Whatever it compares the teams by, the leaders that it finds are just those with the highest figure. | In every game and at every beat, each number that's given in figures and each team that's named, whether a lead is kept, taken or shared, and that the clues are within their errors. The rest of the wording is checked in a few games. |
-| No heat wins on every pond | | By playing every game: each lily at each heat loses somewhere, and each lily can win each pond outright. |
+| No heat wins on every pond | | By playing every single night: each lily at each heat loses somewhere, and each lily can win each pond outright. |
+| No tile is made or lost between rounds | A lily banks what's still in its halo, up to 6, and nothing in round 5 or on a single night. Each halo starts round 1 with 60, and each later round with exactly 60 plus what that lily just banked. | In every game, that as many tiles are marked as were banked, and that they came from the halo. |
+| The table is the sum of the finished rounds | It has each lily once, with its points for each finished round, their sum and its ponds won, in the order given above and with the right rank. The current round is in it once at full time, and at no other beat. Just those ranked first are crowned, and only at round 5's full time. | In a few seasons, the table and the crowning as the browser draws them, and that scrolling back takes the round out. |
+| Nothing in a round changes an earlier one | The rounds go through the ponds in order, with the same lily. Each follows from its own heat and the rounds before it, and from nothing else. | Reading and writing the address, and that the page's controls change only the current round. |
+| The challenger plays its best heat | There's none in round 1. After that it's the first rival in the table, and its heat is the lowest that scores most in a trial night with this round's halos and no challenger. | In every round, that each lily plays the heat that a plain model gives it. |
+| Each lily can win a season, but not with one heat | | A season that each lily wins outright, and all 55 seasons of one heat: none finishes first or wins all five ponds. |
 
 Where the proofs stop:
 
 - They're about the simulation and what's worked out from it. Nothing is proved of the picture, the markup or the scrolling, or that the page hands them the right game and moment.
-- They take as given the ponds' figures, the heat that each lily plays and the hours of the timetable. A plain model of "The game" checks those, along with every pile and beetle, in every game.
+- They take as given the ponds' figures, the heat that each lily plays and the hours of the timetable. A plain model of "The game" checks those, along with every pile and beetle, in every game. A plain model of "The season" checks one way to each round, and drawn seasons.
 - They don't say that the code never panics, though every game is played without one. No rule above rests on a check at run time.
-- Comparing two games wouldn't notice code that replayed the pick to learn a catch, so package.stet lets only the league and the match report make a game. Nothing is proved of how much a clue gives away, and a viewer can always work a catch out from the rules.
+- Comparing two games wouldn't notice code that replayed the pick to learn a catch, so package.stet lets only the league, the season and the match report make a game, and only the league make a season. Nothing is proved of how much a clue gives away, and a viewer can always work a catch out from the rules.
 
 ## The code
 
 It's all in site/src.
 
-- rules/ is the simulation, and what the audience may know of it. It has no vars or views. rulebook.stet states "The game" for the claims, and model.tests states it again for the tests, so a change of rule goes in both.
+- rules/ is the simulation, and what the audience may know of it. It has no vars or views. rulebook.stet states "The game" for the claims, and model.tests states it again for the tests, so a change of rule goes in both. Likewise season.stet's claims and season_model.tests both state "The season".
 - commentary/ turns a game into words. It has the only claims outside rules/.
 - scene/ cuts the mosaic and draws it. It keeps no state.
 - panels/ has the HTML round the picture.
-- league.stet holds the pick, and scrolling.stet the time.
+- league.stet holds the pick and the season, and scrolling.stet the time.
 
-The page uses Stet's look and icons, and extra/data_table for the standings. The ponds and lilies are radio buttons and not widgets/tabs, since they're choices in a form with no panel each. The charts are drawn here, since they're made of the picture's own tiles.
+The page uses Stet's look and icons, and extra/data_table for the standings and the season's table. The ponds and lilies are radio buttons and not widgets/tabs, since they're choices in a form with no panel each. The charts are drawn here, since they're made of the picture's own tiles.

@@ -3,7 +3,7 @@ import ../rules/beat { Beat }
 import ../rules/clues { read_alike }
 import ../rules/game { Game }
 import ../rules/rulebook { look_alike }
-import ./call { Call }
+import ./call { Call, fullest }
 import ./dusk
 import ./flight
 import ./lock_in
@@ -63,7 +63,11 @@ pub proof fn commentary_keeps_the_secret(one: Game, other: Game, beat: Beat) {
       }
     }
     :rush => { prove dusk.rush(one) == dusk.rush(other) }
-    :lock => { prove lock_in.lock(one) == lock_in.lock(other) }
+    :lock => {
+      // This call goes by nothing but the leaders at 20:00.
+      prove identical(fullest(one, :third_wave), fullest(other, :third_wave))
+      prove lock_in.lock(one) == lock_in.lock(other)
+    }
     :supper => { prove lock_in.supper(one) == lock_in.supper(other) }
     :midnight => { prove lock_in.waterline(one) == lock_in.waterline(other) }
     :small_hours => { prove lock_in.hydrophone(one) == lock_in.hydrophone(other) }

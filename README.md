@@ -35,8 +35,11 @@ The ponds and all of their figures are made up, and there's no luck in the resul
 - **What may give a catch away.** A catch may show as the petals part, from 18:02, while the standings still say "9 + ?". A patient viewer may count the rush, since each beetle flies to its real flower. The clues may settle a catch, for someone who knows their errors.
 - **Meals.** There are six, at 22:00, 00:00, 02:00, 06:00, 12:00 and 15:30. At each, every guest eats one tile from the halo. They're served in the order in which they arrived, starting from the first at every meal, so when tiles run short the last to arrive go without.
 - **The cold.** A flower is as warm as the night's low plus its heat. At 04:00, each guest shivers away one tile for each degree that its flower is below 26°C, or all that it has eaten if that's less.
-- **The last flight.** In the order in which they arrived, a lily's guests take turns to head for the near, the middle and the far white flower. The leg to the near one costs the pond's crossing, and each leg after it one tile. A beetle that can pay for all of its legs scores a point for the lily whose pollen it wears. One that can't pay for a leg spends what it has, and ditches there. From 18:30 the three flowers are labelled with their cost in tiles. Beetles fly in their lily's color, each flower counts those that have landed by lily, and each lily shows how many of its own have ditched.
+- **The last flight.** In the order in which they arrived, a lily's guests take turns to head for the near, the middle and the far white flower. The leg to the near one costs the pond's crossing, and each leg after it one tile. A beetle that can pay for all of its legs scores a point for the lily whose pollen it wears. One that can't pay for a leg spends what it has, and ditches there. From 18:30 the three flowers are labelled with their cost in tiles. Beetles fly in their lily's color, each flower counts those that have landed by lily, and each lily shows how many of its own have ditched. A lily's plates leave the upper half of its flower in sight, on a phone too.
 - **The standings.** They go by beetles caught, and from 19:15 on the second night by points. From the rush until the reopening they go by the count at 20:00, even for your lily, and give no ranks. So your 13 can sit below a rival's "8 + ?", and the caption says "in order of the 20:00 count". Teams that are level share a rank, and are listed from left to right.
+- **Rations.** The standings give each lily's ration, which is its food for each guest. Take the tiles in its beetles, and add those in its halo, but no more than one for each guest at each meal still to come. Divide by the number of guests, and round down to one decimal place. A lily with no guests shows a dash. A ration doesn't look ahead to later waves, burns or the cold, and from take-off, at 19:00 on the second night, it stays as the beetles set out.
+- **Short rations.** A ration is short when it's below the cost of the middle flower. It's then marked with a ▼ on a pale patch, and a screen reader says "short". It's an average, so beetles may still ditch when it isn't short.
+- **A rival's ration** is a "?" from the rush until the reopening, and has no mark, since a figure, a dash or a mark would give its catch away. Your own always shows.
 - **Full time.** The tiles that are still in a halo or a beetle are left over. The lily with the most points wins, and lilies that are level share the title.
 
 ## The season

@@ -5,6 +5,7 @@ import ./game { Game, Pick }
 import ./lily { Bloom, Guest, Lily }
 import ./picks { every_pick }
 import ./pond { Pond, Team }
+import ./ration { Ration, ration_at }
 
 data Figures { swarm: Int, low: Int, scent: Int, crossing: Int, heats: [Int; 5] }
 
@@ -147,5 +148,46 @@ test "every game goes as README.md says, for every lily and beetle at every beat
 
     points = flowers.map(flower => flower.points())
     expect played.champions() == Team.all.filter(team => points[Int(team)] == points.max())
+  }
+}
+
+// Serves the meals that are left to a copy of the flower, and shares out all that's then been
+// eaten.
+fn ration_of(take flower: Flower, meals_left: Int) -> Ration {
+  if flower.beetles.is_empty() { return :no_guests }
+  var food = flower.beetles.sum(beetle => beetle.belly)
+  for _ in 0..meals_left { spend(edit flower.halo, edit food, flower.beetles.size) }
+
+  var tenths = 0
+  while (tenths + 1) * flower.beetles.size <= 10 * food { tenths += 1 }
+  :tenths(tenths)
+}
+
+test "in every game, each ration and its mark are as README.md says, at every beat" {
+  set_time_limit(120s)
+  for pick in every_pick() {
+    (played, figures) = (Game(pick), figures_of(pick.pond))
+    var flowers = line_up(pick), rations = List<Ration>()
+    var meals_left = 6, is_locked_in = false, have_set_out = false
+    for moment in Beat.all {
+      (day, clock) = (1 + moment.hour / 24, clock_text(moment.minutes()))
+      advance(edit flowers, day, clock, figures)
+      if clock is "22:00" | "00:00" | "02:00" | "06:00" | "12:00" | "15:30" { meals_left -= 1 }
+      if day == 1 and clock == "20:40" { is_locked_in = true }
+      if day == 2 and clock == "18:30" { is_locked_in = false }
+      if not have_set_out {
+        rations = flowers.map(flower => ration_of(flower, meals_left))
+      }
+
+      if day == 2 and clock == "19:00" { have_set_out = true }
+
+      for team in Team.all {
+        due = if is_locked_in and team != pick.team { Ration.secret } else { rations[Int(team)] }
+        shown = ration_at(played, team, moment)
+        expect shown == due
+        expect shown.is_short(pick.pond)
+          == (due is :tenths(tenths) and tenths / 10 < figures.crossing + 1)
+      }
+    }
   }
 }

@@ -69,8 +69,32 @@ test "at any size, the standings and the longest call of each beat are shown in 
       expect holds(window, booth) and holds(booth, feed)
       expect holds(booth, tab.bounding_box(css(".scoreboard table")))
       expect holds(feed, tab.bounding_box(css(".latest")))
+      expect_standings_fit(tab)
     }
   }
+}
+
+// This game has the longest name with its star, clues of three digits and a short ration.
+test "all seven columns of the widest standings fit, at every beat" {
+  set_time_limit(300s)
+  tab = open_tab("/?pond=gale&lily=sporting&heat=10")
+  tab.set_frame_rate(10)
+
+  // The last is where the larger type has least room.
+  for (width, height) in [(320, 550), (550, 320), (1296, 800)] {
+    _ = resize(tab, width, height)
+    for moment in Beat.all[1..] {
+      skip_to(tab, moment)
+      expect_standings_fit(tab)
+    }
+  }
+}
+
+fn expect_standings_fit(tab: BrowserTab) {
+  (booth, headings) =
+    (tab.bounding_box(css("#booth")), tab.bounding_boxes(css(".scoreboard thead th")))
+  expect headings.size == 7 and headings.all(heading => holds(booth, heading))
+  expect not tab.overflows_horizontally(css("html, .scoreboard :is(div, th, td)"))
 }
 
 test "a small phone on its side still has a time slider" {

@@ -5,17 +5,29 @@ import ../rules/beat { Beat, clock_text }
 import ../rules/clues { latest_clue }
 import ../rules/game { Game }
 import ../rules/pond { Team }
+import ../rules/ration { Ration, ration_at }
 import ../rules/standings { Standing, standings_at }
 import ./team_name { TeamName }
 
-data Line { rank: Text, team: Team, heat: Int, detail: Text, guests: Text, points: Int }
+data Line {
+  rank: Text,
+  team: Team,
+  heat: Int,
+  detail: Text,
+  guests: Text,
+  ration: Text,
+  is_short: Bool,
+  points: Int,
+}
+
 Line is fields.Fields
 
 pub view Scoreboard(game: Game, beat: Beat) {
   live lines = standings_at(game, beat).map(standing => line_for(standing, game, beat))
   live columns = [
     heading("rank", "#"), heading("team", "Team"), figure("heat", "Heat"),
-    figure("detail", detail_title(beat)), figure("guests", "Beetles"), figure("points", "Points"),
+    figure("detail", detail_title(beat)), figure("guests", "Beetles"), figure("ration", "Ration"),
+    figure("points", "Points"),
   ]
   live table = data_table.table(@lines, line => "{line.team.name}", @columns)
 
@@ -26,6 +38,8 @@ pub view Scoreboard(game: Game, beat: Beat) {
       view cell(line, field) {
         if field == "team" {
           <TeamName team={line.team} is_backed={line.team == game.pick.team}/>
+        } else if field == "ration" and line.is_short {
+          <strong class="short">{line.ration}<span class="sr-only">" short"</span></strong>
         } else {
           "{@table.cell_text(line, field)}"
         }
@@ -43,6 +57,7 @@ pub fn figure(field: Str, label: Str) -> Column {
 }
 
 fn line_for(standing: Standing, game: Game, beat: Beat) -> Line {
+  ration = ration_at(game, standing.team, beat)
   Line {
     rank: if standing.rank is some(rank) { "{rank}" } else { "?" },
     team: standing.team,
@@ -52,7 +67,17 @@ fn line_for(standing: Standing, game: Game, beat: Beat) -> Line {
       :exactly(count) => "{count}"
       :at_least(count) => "{count} + ?"
     },
+    ration: ration_text(ration),
+    is_short: ration.is_short(game.pick.pond),
     points: standing.points,
+  }
+}
+
+fn ration_text(ration: Ration) -> Text {
+  match ration {
+    :secret => "?"
+    :no_guests => "–"
+    :tenths(tenths) => "{tenths / 10}.{tenths % 10}"
   }
 }
 

@@ -4,7 +4,7 @@ import ./commentary/script { call_at }
 import ./rules/beat { Beat }
 import ./rules/game { Game }
 import ./rules/picks { every_pick }
-import ./viewer { address_of, skip_to }
+import ./viewer { address_of, skip_to, words }
 
 with test_tabs
 
@@ -95,6 +95,38 @@ fn expect_standings_fit(tab: BrowserTab) {
     (tab.bounding_box(css("#booth")), tab.bounding_boxes(css(".scoreboard thead th")))
   expect headings.size == 7 and headings.all(heading => holds(booth, heading))
   expect not tab.overflows_horizontally(css("html, .scoreboard :is(div, th, td)"))
+}
+
+test "in the last flight, the plates leave the upper half of each pink flower in sight" {
+  set_time_limit(180s)
+  tab = open_tab("/?pond=gale&lily=real&heat=4")
+  tab.set_frame_rate(10)
+  tab.set_reduced_motion(true)
+  for (width, height) in [(320, 550), (390, 800), (550, 320), (1280, 800)] {
+    window = resize(tab, width, height)
+    for moment in [Beat.near_leg, :middle_leg, :full_time, :far_leg] {
+      skip_to(tab, moment)
+      plates = tab.bounding_boxes(css(":is(.name-plate, .caption, .losses) rect"))
+      flowers = tab.bounding_boxes(css(".bloom-pink .petals"))
+      expect flowers.size == 5 and plates.size > 10
+      for flower in flowers {
+        upper_half = BoundingBox { ..flower, height: flower.height / 2.0 }
+        expect not plates.any(plate => plate.overlaps(upper_half))
+      }
+    }
+
+    // At 19:45, Dynamo's plates stand one above another, and the rest of the page is in view too.
+    stack = [".losses.team-dynamo", ".caption:nth-child(2 of .caption)", ".team-dynamo .name-plate"]
+    expect stack.map(plate => words(tab, plate)) == ["9 ditched", "3 points", "Dynamo"]
+    boxes = stack.map(plate => tab.bounding_box(css("{plate} rect")))
+    for at in 1..3 {
+      expect bottom(boxes[at - 1]) < boxes[at].y + 0.1 * boxes[at].height
+    }
+
+    expect_standings_fit(tab)
+    expect holds(window, tab.bounding_box(css(".scoreboard table")))
+    expect holds(window, tab.bounding_box(css(".latest")))
+  }
 }
 
 test "a small phone on its side still has a time slider" {

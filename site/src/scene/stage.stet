@@ -24,6 +24,7 @@ pub view Stage(game: Game, now: Playhead) {
 
   <svg
     class="mosaic"
+    class.last-flight={not now.beat.is_before(:near_leg)}
     viewBox="0 0 {width} {full_height}"
     role="img"
     aria-label="A mosaic of five giant water lilies with gold halos, above charts of where the gold goes"

@@ -136,6 +136,17 @@ pub spec fn banked(played: Game, team: Team) -> Int {
   if played.pick.is_in_season and Int(played.pick.pond) < 4 { min(in_halo, 6) } else { 0 }
 }
 
+// The tiles in a lily's beetles, and as many from its halo as they can still eat. From take-off,
+// it's what they set out with.
+pub spec fn food(played: Game, team: Team, moment: Beat) -> Int {
+  host = played.lily(team, if moment.minutes() < (24 + 19) * 60 { moment } else { :take_off })
+  meals_to_come = [22 * 60, 24 * 60, 26 * 60, 30 * 60, 36 * 60, 39 * 60 + 30].count(
+    time => moment.minutes() < time
+  )
+  host.gold.places.count(place => place.pile is :belly(_))
+    + min(host.gold.count(:store), host.guests.size * meals_to_come)
+}
+
 pub spec fn is_still(before: Lily, after: Lily) -> Bool {
   after.gold == before.gold and after.guests == before.guests
 }

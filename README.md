@@ -14,6 +14,10 @@ The page fits any window of at least 320 by 550, either way up. Resizing the win
 
 One slow test, which scrolls through all 275 single nights and back, only runs with `stet test --browser --only 275`.
 
+## A question for the owner
+
+Should a rival's ration show during the lock-in? For now it's a "?", because the rule that a rival's catch stays hidden came first. Its halo is known, so "1.3" from 20 tiles would say that it has 15 guests.
+
 ## The game
 
 The ponds and all of their figures are made up, and there's no luck in the result.
@@ -64,11 +68,12 @@ There are 275 single nights (5 ponds, 5 lilies and 11 heats), and all the season
 | Scrolling back returns each tile | | The picture is worked out from the pick and the scroll position alone. A browser test scrolls to full time and back, and compares all the tiles, the labels, the standings and the commentary at six stops. It plays 25 single nights, which have each lily on each pond, and every heat, and a season's round on each pond. All 275 single nights are only played on request. |
 | Changing the window's size never changes the moment | | Browser tests draw sizes and moments, and check the clock, standings and commentary in every frame, the tiles, the scroll position and Play's pace. No real phone has been tried. |
 | In the night, no key changes the pick, and Tab keeps the beat | | Browser tests try the scrolling keys from each control of the opening screen, and Tab round the page at every beat. |
-| The latest call and the controls fit the window | | Browser tests take each beat's longest call, at the tightest sizes and at drawn ones. They check a season's screens at such sizes too. Other fonts may wrap differently. |
+| The standings, the latest call and the controls fit the window | | Browser tests take each beat's longest call, at the tightest sizes and at drawn ones. They check a season's screens at such sizes too, the seven columns of one game's wide standings at every beat, and that the last flight's plates clear the upper half of each flower. Other fonts may wrap differently. |
 | No beetle leaves a closed flower | Whatever happens, in any order, a flower's guests don't change unless it's open both before and after. Until it has turned pink, all who came in are still inside. | That your beetles are placed behind the shut petals, in every game, and that a shut rival's aren't drawn. |
-| A rival's full catch isn't shown before the reopening | Take two games that differ only in what the rivals caught in the rush. Until the reopening, they have the same account, the same number of tiles in each pile on show, and the same standings in the same order. If the clues so far read the same, they have the same commentary too. | In every game, that the charts, the tiles, the beetles and the scent are drawn just as in four such games, from 20:40 until the petals start to part. That the captions and the table add nothing but the heat and the clues. That a rival's counted beetles are in sight just while it's open, and those of the rush only as they fly in and once the petals part. |
+| A rival's full catch isn't shown before the reopening | Take two games that differ only in what the rivals caught in the rush. Until the reopening, they have the same account, the same number of tiles in each pile on show, the same standings in the same order, and the same rations. If the clues so far read the same, they have the same commentary too. | In every game, that the charts, the tiles, the beetles and the scent are drawn just as in four such games, from 20:40 until the petals start to part. That the captions and the table add nothing but the heat, the clues and those rations. That a rival's counted beetles are in sight just while it's open, and those of the rush only as they fly in and once the petals part. |
 | Only dusted beetles score, and only if they're fed | A flower sheds its pollen before it turns pink, and nobody has a point before the last flight. A beetle scores if it sets out with the tiles for all of its legs, and ditches if not. A lily's points are the number that score, and the title goes to just those with the most. | In every game, the match report's figures, winners and any advice, and that just the beetles that scored are placed in the fresh flowers and counted there. In two, the signs as the browser draws them. |
 | The standings follow the night | The running order has each team once, in the order given above and with the right rank. A row's points, its ditched beetles and any exact count are the simulation's. A rival's count is inexact from the rush until the reopening, and only then. The 9 in "9 + ?" is its count at 20:00, and no more than its catch. Those ranked first at full time are the champions. | In every game, the text of each line. In a few, the table as the browser draws it. |
+| A ration is true to the night | Each figure is the food for each guest, rounded down as given above, and from take-off it's what the beetles set out with. A rival's is withheld from the rush until the reopening, and only then. Otherwise there's a dash just when there are no guests. Just the figures below the middle flower's cost are short. After the rush, the food that's counted changes only by what's shivered away. | In every game and at every beat, the text of each ration and whether its line is short. In a few, the column and its marks as the browser draws them. No real screen reader has been tried. |
 | The commentary follows the night | Whatever it compares the teams by, the leaders that it finds are just those with the highest figure. | In every game and at every beat, each number that's given in figures and each team that's named, whether a lead is kept, taken or shared, and that the clues are within their errors. The rest of the wording is checked in a few games. |
 | No heat wins on every pond | | By playing every single night: each lily at each heat loses somewhere, and each lily can win each pond outright. |
 | No tile is made or lost between rounds | A lily banks what's still in its halo, up to 6, and nothing in round 5 or on a single night. Each halo starts round 1 with 60, and each later round with exactly 60 plus what that lily just banked. | In every game, that as many tiles are marked as were banked, and that they came from the halo. |
@@ -80,7 +85,7 @@ There are 275 single nights (5 ponds, 5 lilies and 11 heats), and all the season
 Where the proofs stop:
 
 - They're about the simulation and what's worked out from it. Nothing is proved of the picture, the markup or the scrolling, or that the page hands them the right game and moment.
-- They take as given the ponds' figures, the heat that each lily plays and the hours of the timetable. A plain model of "The game" checks those, along with every pile and beetle, in every game. A plain model of "The season" checks one way to each round, and drawn seasons.
+- They take as given the ponds' figures, the heat that each lily plays and the hours of the timetable. A plain model of "The game" checks those, along with every pile, beetle and ration, in every game. A plain model of "The season" checks one way to each round, and drawn seasons.
 - They don't say that the code never panics, though every game is played without one. No rule above rests on a check at run time.
 - Comparing two games wouldn't notice code that replayed the pick to learn a catch, so package.stet lets only the league, the season and the match report make a game, and only the league make a season. Nothing is proved of how much a clue gives away, and a viewer can always work a catch out from the rules.
 

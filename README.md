@@ -59,35 +59,37 @@ A single night is the default. "Play a season" starts five rounds, one on each p
 
 ## The rules that it keeps
 
-There are 275 single nights (5 ponds, 5 lilies and 11 heats), and all the seasons between them come to 1,221 different rounds. "In every game" below means that a test plays each of those 1,496. What's proved of a night holds in every round too, and for all five lilies, backed or not.
+The proofs are about the simulation, and the figures that are worked out from it. They hold for all five lilies, on a single night and in every round. Nothing is proved of the picture, the markup or the scrolling, or that the page shows the right game and moment. Those are only tested.
+
+A *beat* is one of the time slider's 22 steps. The *account* is the line under the charts that adds up the tiles. "In every game" means that a test plays all 275 single nights (5 ponds, 5 lilies and 11 heats), and all 1,221 different rounds that a season can come to.
 
 | Rule | Proved | Only tested |
 |-|-|-|
-| Every gold tile is accounted for | A lily always has 60 tiles plus the roots that it came with, with no two in one place and no gap in a pile. Each burn, meal, shiver and leg of the flight comes at its point in the night, and moves just the number of tiles given above, to or from the right beetles. Nothing else moves any until full time, and no tile goes back to a halo, passes between beetles or leaves a chart. A shut rival's piles on show are as the rush left them. The parts of the account always add up to 300 plus those roots, and at full time all are charted. | In every game and at every beat, that all are drawn, that each stack fits its chart and matches its label, that the label is right, and that each other tile is in its own halo or on the beetle that ate it. Between beats, the labels and the account wait for the next. |
-| Beetles choose the most tempting flower | Each wave has its size. After it, the last of it into each flower wouldn't rather be the next into another, and ties have gone to the left. | In every game, that this is where they get to by choosing one at a time. |
-| Scrolling back returns each tile | | The picture is worked out from the pick and the scroll position alone. A browser test scrolls to full time and back, and compares all the tiles, the labels, the standings and the commentary at six stops. It plays 25 single nights, which have each lily on each pond, and every heat, and a season's round on each pond. All 275 single nights are only played on request. |
-| Changing the window's size never changes the moment | | Browser tests draw sizes and moments, and check the clock, standings and commentary in every frame, the tiles, the scroll position and Play's pace. No real phone has been tried. |
-| In the night, no key changes the pick, and Tab keeps the beat | | Browser tests try the scrolling keys from each control of the opening screen, and Tab round the page at every beat. |
-| The standings, the latest call and the controls fit the window | | Browser tests take each beat's longest call, at the tightest sizes and at drawn ones. They check a season's screens at such sizes too, the seven columns of one game's wide standings at every beat, and that the last flight's plates clear the upper half of each flower. Other fonts may wrap differently. |
-| No beetle leaves a closed flower | Whatever happens, in any order, a flower's guests don't change unless it's open both before and after. Until it has turned pink, all who came in are still inside. | That your beetles are placed behind the shut petals, in every game, and that a shut rival's aren't drawn. |
-| A rival's full catch isn't shown before the reopening | Take two games that differ only in what the rivals caught in the rush. Until the reopening, they have the same account, the same number of tiles in each pile on show, the same standings in the same order, and the same rations. If the clues so far read the same, they have the same commentary too. | In every game, that the charts, the tiles, the beetles and the scent are drawn just as in four such games, from 20:40 until the petals start to part. That the captions and the table add nothing but the heat, the clues and those rations. That a rival's counted beetles are in sight just while it's open, and those of the rush only as they fly in and once the petals part. |
-| Only dusted beetles score, and only if they're fed | A flower sheds its pollen before it turns pink, and nobody has a point before the last flight. A beetle scores if it sets out with the tiles for all of its legs, and ditches if not. A lily's points are the number that score, and the title goes to just those with the most. | In every game, the match report's figures, winners and any advice, and that just the beetles that scored are placed in the fresh flowers and counted there. In two, the signs as the browser draws them. |
-| The standings follow the night | The running order has each team once, in the order given above and with the right rank. A row's points, its ditched beetles and any exact count are the simulation's. A rival's count is inexact from the rush until the reopening, and only then. The 9 in "9 + ?" is its count at 20:00, and no more than its catch. Those ranked first at full time are the champions. | In every game, the text of each line. In a few, the table as the browser draws it. |
-| A ration is true to the night | Each figure is the food for each guest, rounded down as given above, and from take-off it's what the beetles set out with. A rival's is withheld from the rush until the reopening, and only then. Otherwise there's a dash just when there are no guests. Just the figures below the middle flower's cost are short. After the rush, the food that's counted changes only by what's shivered away. | In every game and at every beat, the text of each ration and whether its line is short. In a few, the column and its marks as the browser draws them. No real screen reader has been tried. |
-| The commentary follows the night | Whatever it compares the teams by, the leaders that it finds are just those with the highest figure. | In every game and at every beat, each number that's given in figures and each team that's named, whether a lead is kept, taken or shared, and that the clues are within their errors. The rest of the wording is checked in a few games. |
+| Every gold tile is accounted for | A lily always has 60 tiles plus its roots, each in a place of its own. Each burn, meal, shiver and leg of the flight comes in its turn, and moves just the tiles that "The game" says. Nothing else moves any until full time. No tile goes back to a halo, passes between beetles or leaves a chart. The account always adds up to 300 plus the roots, and at full time every tile is in a chart. | In every game and at every beat, that each tile is drawn in its halo, on the beetle that ate it or in its chart. That each stack fits its chart and has the right label. Between beats, the labels and the account wait for the next. |
+| Beetles choose the most tempting flower | Each wave has the right number of beetles. Once it has landed, none of them would do better by moving to another flower, and ties have gone to the left. | In every game, that choosing one at a time gives the same catches. |
+| Scrolling back returns each tile | | A browser test scrolls to full time and back, and compares the tiles, labels, standings and commentary at six stops. It plays 25 single nights, which have each lily on each pond and every heat, and a season's round on each pond. |
+| Changing the window's size never changes the moment | | With the page open, at random sizes and moments: the clock, standings and commentary in every frame, the tiles, the scroll position and Play's pace. |
+| In the night, no key changes the pick, and Tab keeps the beat | | The scrolling keys from each control of the opening screen, and Tab round the page at every beat. |
+| The standings, the latest call and the controls fit the window | | At the tightest sizes and at random ones: each beat's longest call, and a season's screens. In one game each, the seven columns at every beat, and that the last flight's plates clear the upper half of each flower. A wider font or larger text may not fit. |
+| No beetle leaves a closed flower | No beetle gets in or out while a flower is closed. Until it has turned pink, all who came in are still inside. | In every game, that your beetles are drawn behind the shut petals, and that a shut rival's aren't drawn. |
+| A rival's full catch isn't shown before the reopening | Until the reopening, what the rivals caught in the rush makes no difference to the account, the number of tiles in each halo and chart, or the standings' order, ranks, beetles, rations and points. It reaches the commentary only through the clues so far. A shut rival's tiles stay as the rush left them. | In every game, that four other outcomes of the rush give the same charts, tiles, beetles and scent, from 20:40 until the petals start to part. That the captions and the standings' other columns give nothing away but the clues. That a rival's counted beetles show just while it's open, and those of the rush only as they fly in and once the petals part. |
+| Only dusted beetles score, and only if they're fed | A flower sheds its pollen before it turns pink, and nobody has a point before the last flight. A beetle scores if it sets out with the tiles for all of its legs, and ditches if not. A lily's points are the number that score, and the title goes to just those with the most. | In every game, the match report's figures, winners and advice, and that just the beetles that scored are drawn and counted in the fresh flowers. In two, the signs as the browser draws them. |
+| The standings follow the night | Each team is listed once, in the right order and with the right rank, points and number ditched. Its count of beetles is exact, except for a rival's from the rush until the reopening. Then the 9 in "9 + ?" is its count at 20:00, and no more than its catch. Those ranked first at full time are the champions. | In every game, the text of each line, including the heat, the tiles burned, the clues and the fuel. In a few, the table as the browser draws it. |
+| A ration is true to the night | Each figure is the food for each guest, rounded down, and from take-off it's what the beetles set out with. A rival's is withheld just from the rush until the reopening. Otherwise there's a dash just when there are no guests. Just the figures below the middle flower's cost are short. After the rush, only the cold changes the food that's counted. | In every game and at every beat, the text of each ration and whether it's short. In a few, the column and its marks as the browser draws them. |
+| The commentary follows the night | Only how it picks leaders: they're just the teams with the highest figure. That it compares the right figure, or says the right thing, isn't proved. | In every game and at every beat, each number that's given in figures and each team that's named, whether a lead is kept, taken or shared, and that the clues are within their errors. The rest of the wording is checked in a few games. |
 | No heat wins on every pond | | By playing every single night: each lily at each heat loses somewhere, and each lily can win each pond outright. |
 | No tile is made or lost between rounds | A lily banks what's still in its halo, up to 6, and nothing in round 5 or on a single night. Each halo starts round 1 with 60, and each later round with exactly 60 plus what that lily just banked. | In every game, that as many tiles are marked as were banked, and that they came from the halo. |
-| The table is the sum of the finished rounds | It has each lily once, with its points for each finished round, their sum and its ponds won, in the order given above and with the right rank. The current round is in it once at full time, and at no other beat. Just those ranked first are crowned, and only at round 5's full time. | In a few seasons, the table and the crowning as the browser draws them, and that scrolling back takes the round out. |
+| The season's table is the sum of the finished rounds | Each lily is listed once, in the right order and with the right rank, points for each round, total and ponds won. The current round counts only at its full time. Just those ranked first are crowned, and only at round 5's full time. | In a few seasons, the table and the crowning as the browser draws them, and that scrolling back takes the round out. |
 | Nothing in a round changes an earlier one | The rounds go through the ponds in order, with the same lily. Each follows from its own heat and the rounds before it, and from nothing else. | Reading and writing the address, and that the page's controls change only the current round. |
-| The challenger plays its best heat | There's none in round 1. After that it's the first rival in the table, and its heat is the lowest that scores most in a trial night with this round's halos and no challenger. | In every round, that each lily plays the heat that a plain model gives it. |
+| The challenger plays its best heat | There's no challenger in round 1, and after that it's the first rival in the table. It tries all 11 heats, and picks the lowest of those that scored most. | In every round, that it tries them on the right night, with this round's halos and the other four at their usual heats, and then plays the one that it picked. |
 | Each lily can win a season, but not with one heat | | A season that each lily wins outright, and all 55 seasons of one heat: none finishes first or wins all five ponds. |
 
-Where the proofs stop:
+What these rules share:
 
-- They're about the simulation and what's worked out from it. Nothing is proved of the picture, the markup or the scrolling, or that the page hands them the right game and moment.
-- They take as given the ponds' figures, the heat that each lily plays and the hours of the timetable. A plain model of "The game" checks those, along with every pile, beetle and ration, in every game. A plain model of "The season" checks one way to each round, and drawn seasons.
-- They don't say that the code never panics, though every game is played without one. No rule above rests on a check at run time.
-- Comparing two games wouldn't notice code that replayed the pick to learn a catch, so package.stet lets only the league, the season and the match report make a game, and only the league make a season. Nothing is proved of how much a clue gives away, and a viewer can always work a catch out from the rules.
+- The proofs take as given the ponds' figures, the heat that each lily plays and the hours of the timetable. Tests check those against a second, plain version of the rules, along with every pile of tiles, beetle and ration, in every game. They check random whole seasons against it too.
+- It isn't proved that the code never panics, though every game is played without one. No rule above rests on a check at run time.
+- Nothing is proved of how much a clue gives away, and a viewer can always work a catch out from the rules. The proofs wouldn't notice code that did the same, so package.stet lets only the league, the season and the match report make a game, and only the league make a season.
+- No real phone or screen reader has been tried.
 
 ## The code
 

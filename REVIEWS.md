@@ -31,3 +31,32 @@ All of it was on the built page in Chromium, with phones and fingers emulated. N
 - **Should a double click reach the next screen?** At 1280 by 800, in the report of `?pond=mirror&lily=real&heat=5`, a double click on "On to Cold Snap Reach" lands on the heat slider, which made the heat 7.
 - **Must the page fit with larger text?** With the browser's font size at 20 and not 16, `?pond=gale&lily=sporting&heat=10` at 02:00 doesn't fit 320 by 550. The Points column is cut off, the standings scroll sideways, the caiman's line is lost, and the time slider is gone. With DejaVu Sans forced on the page, those standings are 17 pixels too wide even at 1280 by 720.
 - **Should the ration warn of the cold?** In `?pond=gale&lily=real&heat=0`, yours is an unmarked 6.0 at 02:00, and a short 3.0 at take-off, and 4 of your 6 beetles ditch. That's as the ticket asks.
+
+## 2027-01-08, second review, of 2b57479
+
+One small bug, in high contrast. No wrong figure or name was found. The code is as the first review saw it, so its two bugs are still open, and weren't tried again.
+
+### What was tried
+
+This looked where the first review didn't. All of it was on the built page in Chromium, with phones, fingers and display settings emulated. No other browser, real phone or screen reader was tried.
+
+- The commentary and the match report of all 275 single nights and all 1,221 rounds, against a new model written from README.md. The leaders, leads taken and kept, clues, splashes, winners, laurels, other heats, advice, banked tiles and champions, joint ones too, all agreed.
+- Four games at every tenth of a beat. No tile went missing, and the clock never ran back.
+- The signs and plates of the second night in 60 games, the most crowded among them, on a phone and a desktop. At no beat did anything cover their text.
+- Each scrolling key during Play, with the focus on the button or on nothing. Slider drags that turn back or are cancelled, a key held down on the ponds, Back and Forward, links to a part of the page, and a reload just after going on.
+- High contrast, reduced motion, pinch zoom, and the names that Chromium gives a screen reader.
+- A processor slowed six times, where round 5 opened in about a second, and 30 rounds in a row, over which memory hardly grew.
+
+### Bugs
+
+1. **In high contrast, the report draws beetles that scored as ditched.**
+   - Input: turn on a dark high-contrast theme (Chromium's `forced-colors: active`). At 1280 by 800, open `?pond=gale&lily=real&heat=8` and scroll to the match report.
+   - Right answer: the key says "the hollow ones ditch", so heat 4's column has 8 solid blocks and 2 hollow ones, and each column's score can be read.
+   - What it did: every block was hollow, except in the played column. Those that scored only had a brighter outline. The played column's score, 1, was black on navy, and could hardly be seen. On the opening screen, the chosen pond and lily also looked just like the other four.
+
+### For the owner to decide
+
+- **Should the opening screen take keys once its controls are out of sight?** README.md only rules that out from 18:00. At 1280 by 800, on `?pond=mirror&lily=real&heat=5`, click the heat slider at 7 and turn the wheel to 17:49, where it has scrolled away. Three presses of Down don't scroll, and make the heat 4 unseen. End then makes it 10. After a click on a lily, Down backs the next one.
+- **Should Space stop Play just after "Scroll into dusk"?** README.md says that the scrolling keys all take over from Play. For the six seconds until 18:00, Space presses that button again, so Play goes on. After that it takes over.
+- **Do the rustles disagree with the sag when they name one of its two rivals?** In `?lily=real&season=0-0-0-0`, the sag names Inter and Dynamo. At 02:00 the jacana has "75 rustles a minute from Inter! That's not what the sag said!" It happens in 120 rounds and no single night, and a test asks for it.
+- **Is the picture's text too small in the smallest windows?** The plates are set at about 5 pixels at 320 by 550 and 550 by 320, and the account at about 6. At 390 by 844 they're 9 and 10.

@@ -23,6 +23,9 @@ pub fn turn_wheel(tab: BrowserTab, pixels: F64) {
   wait(100ms)
 }
 
+// How many pixels the page is scrolled from its top.
+pub fn scrolled(tab: BrowserTab) -> F64 { -tab.bounding_box(css("html")).y }
+
 pub fn words(tab: BrowserTab, selector: Str) -> Text { tab.texts(css(selector)).join(" | ") }
 
 // The rows of the season's table in one part of the page.

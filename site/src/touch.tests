@@ -1,3 +1,4 @@
+import random { Rng }
 import test_tabs { BrowserTab, css, open_blank_tab, wait }
 import ./viewer { scrolled, skip_to, turn_wheel, words }
 
@@ -59,4 +60,79 @@ test "a swipe down from the end of the time slider only scrolls back, and a tap 
 
   touch(tab, "Time", end)
   expect words(tab, ".latest h3 span") == "Full time" and tab.value("Time") == "21"
+}
+
+// Each case takes a second or two in Chromium, so these tests draw their own, and share one tab.
+const drawn_cases = 12
+
+fn any_x(edit rng: Rng, width: F64) -> F64 { (2.0 + rng.float() * (width - 4.0)).floor() }
+
+fn either_way(edit rng: Rng, length: F64) -> F64 {
+  if rng.below(2) == 0 { length } else { -length }
+}
+
+// Every slider on the page is in sight at once.
+fn sliders(tab: BrowserTab) -> List<Text> {
+  expect tab.count(css("[type=range]")) == 2
+  ["Heat", "Time"]
+}
+
+test "a touch that sets off up or down moves no slider, wherever it starts or goes next" {
+  set_time_limit(180s)
+  tab = open_phone(the_game)
+  var rng = random.new(1)
+  for slider in sliders(tab) {
+    for _ in 0..drawn_cases {
+      show_heat_slider(tab)
+      (box, top) = (tab.bounding_box(slider), scrolled(tab))
+      (x, y) = (any_x(edit rng, box.width), 2.0 + rng.float() * (box.height - 4.0))
+      length = [11.0, 14.0, 30.0, 150.0][rng.below(4)]
+      (across, down) =
+        (either_way(edit rng, length * 0.95 * rng.float()), either_way(edit rng, length))
+      turn = if length < 30.0 { 0.0 } else { either_way(edit rng, 100.0 * rng.float()) }
+      always(
+        () => tab.address() == the_game and tab.value("Heat") == "5" and tab.value("Time") == "0",
+        () => {
+          tab.finger_down(slider, x, y)
+          wait(Duration.from_ms(rng.below(400)))
+          tab.finger_move(slider, x + across, y + down)
+          tab.finger_move(slider, x + across + turn, y + down)
+          if rng.below(4) == 0 { tab.cancel_touch() } else { tab.finger_up() }
+          wait(100ms)
+        },
+      )
+
+      // The browser doesn't scroll for the shortest.
+      if length >= 30.0 { expect (scrolled(tab) - top) * down < 0.0 }
+    }
+  }
+}
+
+test "a tap or a sideways drag sets each slider just as the mouse does, after a swipe too" {
+  set_time_limit(180s)
+  tab = open_phone(the_game)
+  var rng = random.new(2)
+  for slider in sliders(tab) {
+    for _ in 0..drawn_cases {
+      show_heat_slider(tab)
+      tab.type("Heat", "5")
+      touch(tab, slider, 20.0, down: 30.0)
+      box = tab.bounding_box(slider)
+      (x, other_x) = (any_x(edit rng, box.width), any_x(edit rng, box.width))
+      is_tap = rng.below(3) == 0 or (other_x - x).abs() < 20.0
+      across = if is_tap { 0.0 } else { other_x - x }
+      down = rng.float() * if is_tap { 8.0 } else { min(across.abs() * 0.8, 100.0) }
+      touch(tab, slider, x, across: across, down: down)
+      by_finger = (tab.value(slider), words(tab, "output, .clock"))
+
+      show_heat_slider(tab)
+      tab.type("Heat", "5")
+      tab.point_at(slider, box.width / 4.0, box.height / 2.0)
+      tab.pointer_down()
+      tab.point_at(slider, x + across, box.height / 2.0)
+      tab.pointer_up()
+      wait(100ms)
+      expect by_finger == (tab.value(slider), words(tab, "output, .clock"))
+    }
+  }
 }

@@ -6,6 +6,8 @@ Pick a pond, back a lily, set its heat, and scroll. You can also press Play, or 
 
 The wheel, a finger, the scroll bar and the scrolling keys all take over from Play. From 18:00 the opening screen takes no keys, so scroll back to it to change your pick.
 
+A touch on a slider does nothing until it has gone 10 pixels from where it landed. If by then it has gone at least as far up or down as sideways, or the browser has begun to scroll, it's a swipe, and never moves the slider, whichever way it turns. If it has gone further sideways, it's a drag. One that lifts sooner is a tap, which sets the slider as it lifts.
+
 The page fits any window of at least 320 by 550, either way up. Resizing the window or turning a phone leaves you at the same moment, and Play goes on if it was going. The opening screen stays in view, and so does the match report, which goes back to its heading if you had scrolled past that.
 
     stet run --watch    # serves the page, and prints its address
@@ -69,6 +71,7 @@ A *beat* is one of the time slider's 22 steps. The *account* is the line under t
 | Beetles choose the most tempting flower | Each wave has the right number of beetles. Once it has landed, none of them would do better by moving to another flower, and ties have gone to the left. | In every game, that choosing one at a time gives the same catches. |
 | Scrolling back returns each tile | | A browser test scrolls to full time and back, and compares the tiles, labels, standings and commentary at six stops. It plays 25 single nights, which have each lily on each pond and every heat, and a season's round on each pond. |
 | Changing the window's size never changes the moment | | With the page open, at random sizes and moments: the clock, standings and commentary in every frame, the tiles, the scroll position and Play's pace. |
+| A swipe never moves a slider | | Random touches on both sliders: the address and both settings in every frame of a swipe, and that a tap or a drag does what the mouse does. |
 | In the night, no key changes the pick, and Tab keeps the beat | | The scrolling keys from each control of the opening screen, and Tab round the page at every beat. |
 | The standings, the latest call and the controls fit the window | | At the tightest sizes and at random ones: each beat's longest call, and a season's screens. In one game each, the seven columns at every beat, and that the last flight's plates clear the upper half of each flower. A wider font or larger text may not fit. |
 | No beetle leaves a closed flower | No beetle gets in or out while a flower is closed. Until it has turned pink, all who came in are still inside. | In every game, that your beetles are drawn behind the shut petals, and that a shut rival's aren't drawn. |

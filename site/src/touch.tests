@@ -62,13 +62,26 @@ test "a swipe down from the end of the time slider only scrolls back, and a tap 
   expect words(tab, ".latest h3 span") == "Full time" and tab.value("Time") == "21"
 }
 
+test "the heat slider takes keys again after a swipe from it has run on into the night" {
+  set_time_limit(120s)
+  tab = open_phone(the_game)
+  show_heat_slider(tab)
+  touch(tab, "Heat", 20.0, down: -690.0)
+  expect tab.value("Time") == "1"
+  show_heat_slider(tab)
+  tab.press_in("Heat", "right")
+  expect words(tab, "output") == "6"
+}
+
 // Each case takes a second or two in Chromium, so these tests draw their own, and share one tab.
 const drawn_cases = 12
 
 fn any_x(edit rng: Rng, width: F64) -> F64 { (2.0 + rng.float() * (width - 4.0)).floor() }
 
-fn either_way(edit rng: Rng, length: F64) -> F64 {
-  if rng.below(2) == 0 { length } else { -length }
+// A move of this length, in either direction that stays on a screen of this size.
+fn either_way(edit rng: Rng, from: F64, length: F64, size: F64) -> F64 {
+  ways = [length, -length].filter(way => 0.0 < from + way < size)
+  ways[rng.below(ways.size)]
 }
 
 // Every slider on the page is in sight at once.
@@ -87,16 +100,16 @@ test "a touch that sets off up or down moves no slider, wherever it starts or go
       (box, top) = (tab.bounding_box(slider), scrolled(tab))
       (x, y) = (any_x(edit rng, box.width), 2.0 + rng.float() * (box.height - 4.0))
       length = [11.0, 14.0, 30.0, 150.0][rng.below(4)]
-      (across, down) =
-        (either_way(edit rng, length * 0.95 * rng.float()), either_way(edit rng, length))
-      turn = if length < 30.0 { 0.0 } else { either_way(edit rng, 100.0 * rng.float()) }
+      down = either_way(edit rng, box.y + y, length, 844.0)
+      across = either_way(edit rng, box.x + x, length * 0.95 * rng.float(), 390.0)
+      turn = either_way(edit rng, box.x + x + across, 100.0 * rng.float(), 390.0)
       always(
         () => tab.address() == the_game and tab.value("Heat") == "5" and tab.value("Time") == "0",
         () => {
           tab.finger_down(slider, x, y)
           wait(Duration.from_ms(rng.below(400)))
           tab.finger_move(slider, x + across, y + down)
-          tab.finger_move(slider, x + across + turn, y + down)
+          tab.finger_move(slider, x + across + turn, y + down + box.y - tab.bounding_box(slider).y)
           if rng.below(4) == 0 { tab.cancel_touch() } else { tab.finger_up() }
           wait(100ms)
         },

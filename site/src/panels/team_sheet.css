@@ -50,7 +50,7 @@ dl { display: flex; justify-content: space-between; margin: 0.4rem 0 0; }
 dt { font-size: 0.72rem; color: var(--muted-foreground); }
 dd { margin: 0; font-weight: 700; }
 
-input[type="range"] { display: block; width: 100%; }
+fieldset :global([type="range"]) { display: block; width: 100%; }
 .budget { display: flex; justify-content: space-between; }
 output, .burn b { color: #ff8a5c; }
 .food b { color: var(--gold); }

@@ -9,6 +9,7 @@ import ../rules/lily { max_heat }
 import ../rules/pond { Pond, Team }
 import ../scrolling
 import ./season_board { SeasonBoard }
+import ./slider { Slider }
 
 // By sunset it has scrolled out of sight. If it could still have the focus, a key would change the
 // pick unseen, or scroll the night away to show it.
@@ -144,13 +145,11 @@ view HeatChoice(pick: Pick) {
     <legend>
       "Set {if pick.is_in_season { "your" } else { "its" }} heat: "<output>{pick.heat}</output>
     </legend>
-    <input
-      type="range"
+    <Slider
       aria-label="Heat"
-      min="0"
       max={max_heat}
-      value={pick.heat}
-      on.input={league.choose(Pick { ..league.pick, heat: value })}
+      setting={pick.heat}
+      on.set={league.choose(Pick { ..league.pick, heat: value })}
     />
     <p class="budget">
       <span class="burn"><b>{tiles(energy.count(:burned))}</b>" for warmth and scent"</span>

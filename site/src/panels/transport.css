@@ -4,7 +4,7 @@ p { display: flex; align-items: baseline; gap: 0.6rem; margin: 0; white-space: n
 .clock { font-size: 1.25rem; font-variant-numeric: tabular-nums; }
 .chapter { width: 5.6rem; }
 .chapter, .venue { font: italic 1rem var(--font-heading); color: var(--muted-foreground); white-space: nowrap; }
-input { flex: 1; min-width: 0; }
+.transport :global(input) { flex: 1; min-width: 0; }
 
 @media (orientation: portrait) {
   .transport { padding-inline: 0.6rem; }

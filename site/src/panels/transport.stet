@@ -2,6 +2,7 @@ import icons { Icon }
 import ../league
 import ../rules/beat { Beat, clock_text }
 import ../scrolling
+import ./slider { Slider }
 
 // The clock, and two other ways to scroll.
 pub view Transport() {
@@ -24,14 +25,12 @@ pub view Transport() {
       <b class="clock">{clock_text(@minutes)}</b>
       <span class="chapter">{chapter(scrolling.reported)}</span>
     </p>
-    <input
-      type="range"
+    <Slider
       aria-label="Time"
       aria-valuetext="{chapter(scrolling.reported)}, {clock_text(scrolling.reported.minutes())}"
-      min="0"
       max={Beat.all.size - 1}
-      value={Int(scrolling.reported)}
-      on.input={scrolling.go_to(Beat.all[value])}
+      setting={Int(scrolling.reported)}
+      on.set={scrolling.go_to(Beat.all[value])}
     />
     <span class="venue">{league.pick.pond.title}</span>
   </div>

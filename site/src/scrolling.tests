@@ -1,7 +1,6 @@
-import random { Rng }
+import random
 import test_tabs { BrowserTab, becomes_true, css, open_tab, wait }
-import ./rules/beat { Beat }
-import ./viewer { skip_to, turn_wheel, words }
+import ./viewer { any_beat, any_length, is_in_view, moment_shown, skip_to, turn_wheel, words }
 
 with test_tabs
 
@@ -14,13 +13,6 @@ fn open_at(width: Int, height: Int) -> BrowserTab {
   tab = open_tab("/")
   resize(tab, width, height)
   tab
-}
-
-// Whether all of it is in the window, and none of it is behind the stage.
-fn is_in_view(tab: BrowserTab, selector: Str, window_height: Int) -> Bool {
-  (box, stage) = (tab.bounding_box(css(selector)), tab.bounding_box(css(".stage")))
-  top = if stage.x < box.x { stage.y + stage.height } else { 0.0 }
-  top <= box.y and box.y + box.height <= F64(window_height)
 }
 
 test "turning a phone in the lock-in doesn't give away the result" {
@@ -95,10 +87,6 @@ test "Play keeps going when the phone is turned" {
 
 // Each case takes a second or two in Chromium, so these tests draw their own, and share one tab.
 const drawn_cases = 10
-
-fn any_length(edit rng: Rng) -> Int { 320 + rng.below(1200) }
-fn any_beat(edit rng: Rng) -> Beat { Beat.all[rng.below(Beat.all.size)] }
-fn moment_shown(tab: BrowserTab) -> Text { words(tab, ".clock, .account, td, .latest") }
 
 test "no change of size moves the night, even for a frame" {
   set_time_limit(180s)

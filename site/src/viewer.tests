@@ -1,4 +1,5 @@
 // Steps that the page tests share.
+import random { Rng }
 import test_tabs { BrowserTab, css, wait }
 import ./rules/beat { Beat }
 import ./rules/game { Pick }
@@ -32,3 +33,14 @@ pub fn words(tab: BrowserTab, selector: Str) -> Text { tab.texts(css(selector)).
 pub fn season_rows(tab: BrowserTab, part: Str) -> List<Text> {
   tab.texts(css("{part} .season-board tbody tr > *")).chunks(9).map(row => row.join(" "))
 }
+
+// Whether all of it is in the window, and none of it is behind the stage.
+pub fn is_in_view(tab: BrowserTab, selector: Str, window_height: Int) -> Bool {
+  (box, stage) = (tab.bounding_box(css(selector)), tab.bounding_box(css(".stage")))
+  top = if stage.x < box.x { stage.y + stage.height } else { 0.0 }
+  top <= box.y and box.y + box.height <= F64(window_height)
+}
+
+pub fn any_length(edit rng: Rng) -> Int { 320 + rng.below(1200) }
+pub fn any_beat(edit rng: Rng) -> Beat { Beat.all[rng.below(Beat.all.size)] }
+pub fn moment_shown(tab: BrowserTab) -> Text { words(tab, ".clock, .account, td, .latest") }

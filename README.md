@@ -10,6 +10,8 @@ A touch on a slider does nothing until it has gone 10 pixels from where it lande
 
 The page fits any window of at least 320 by 550, either way up. Resizing the window or turning a phone leaves you at the same moment, and Play goes on if it was going. The opening screen stays in view, and so does the match report, which goes back to its heading if you had scrolled past that.
 
+Back, Forward and a reload return to the moment that you left, at any window size, with Play stopped. Each visit has its own moment, which is kept in the tab's session storage and not in the address, so a link starts at the opening screen. If the browser refuses that storage, or it's full or has been cleared, a page that has to load again shows the opening screen.
+
     stet run --watch    # serves the page, and prints its address
     stet prove          # proves the claims
     stet test           # runs the tests, some of them in Chromium
@@ -71,6 +73,7 @@ A *beat* is one of the time slider's 22 steps. The *account* is the line under t
 | Beetles choose the most tempting flower | Each wave has the right number of beetles. Once it has landed, none of them would do better by moving to another flower, and ties have gone to the left. | In every game, that choosing one at a time gives the same catches. |
 | Scrolling back returns each tile | | A browser test scrolls to full time and back, and compares the tiles, labels, standings and commentary at six stops. It plays 25 single nights, which have each lily on each pond and every heat, and a season's round on each pond. |
 | Changing the window's size never changes the moment | | With the page open, at random sizes and moments: the clock, standings and commentary in every frame, the tiles, the scroll position and Play's pace. |
+| Coming back never shows a later moment | | Back, Forward and reloads through ten pages, at random sizes and moments: the beat in every frame, and then the clock, standings and commentary. |
 | A swipe never moves a slider | | Random touches on both sliders: the address and both settings in every frame of a swipe, and that a tap or a drag does what the mouse does. |
 | In the night, no key changes the pick, and Tab keeps the beat | | The scrolling keys from each control of the opening screen, and Tab round the page at every beat. |
 | The standings, the latest call and the controls fit the window | | At the tightest sizes and at random ones: each beat's longest call, and a season's screens. In one game each, the seven columns at every beat, and that the last flight's plates clear the upper half of each flower. A wider font or larger text may not fit. |
@@ -102,6 +105,6 @@ It's all in site/src.
 - commentary/ turns a game into words. It has the only claims outside rules/.
 - scene/ cuts the mosaic and draws it. It keeps no state.
 - panels/ has the HTML round the picture.
-- league.stet holds the pick and the season, and scrolling.stet the time.
+- league.stet holds the pick and the season, and scrolling.stet the time. visit.stet keeps both for the browser's history.
 
-The page uses Stet's look and icons, and extra/data_table for the standings and the season's table. The ponds and lilies are radio buttons and not widgets/tabs, since they're choices in a form with no panel each. The charts are drawn here, since they're made of the picture's own tiles.
+The page uses Stet's look and icons, and extra/data_table for the standings and the season's table. The ponds and lilies are radio buttons and not widgets/tabs, since they're choices in a form with no panel each. It doesn't use Stet's router, which brings people back to a pixel and not to a moment. The charts are drawn here, since they're made of the picture's own tiles.

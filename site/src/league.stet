@@ -1,14 +1,14 @@
 // What the player has picked, and the game that follows from it. The pick lives in the address, so
 // that a reload or a shared link shows the same night, or the same round of a season.
-import router
 import ./rules/address { parse_heat, parse_season }
 import ./rules/game { Game, Pick }
 import ./rules/lily { Heat }
 import ./rules/pond { Pond, Team }
 import ./rules/season { Season }
+import ./visit
 
-live backed = Team.from_name(router.query("lily") else "") else :real
-live season_heats = parse_season(router.query("season") else "")
+live backed = Team.from_name(visit.query("lily") else "") else :real
+live season_heats = parse_season(visit.query("season") else "")
 
 // This stands alone so that moving the heat doesn't play the finished rounds again.
 live finished_heats: List<Heat>? = if @season_heats.is_empty() {
@@ -23,9 +23,9 @@ pub live pick = if @season is some(season) and @season_heats.last() is some(heat
   season.pick(heat)
 } else {
   Pick {
-    pond: Pond.from_name(router.query("pond") else "") else :mirror,
+    pond: Pond.from_name(visit.query("pond") else "") else :mirror,
     team: @backed,
-    heat: parse_heat(router.query("heat") else "") else 5,
+    heat: parse_heat(visit.query("heat") else "") else 5,
   }
 }
 
@@ -35,7 +35,7 @@ pub fn choose(chosen: Pick) {
   if chosen.is_in_season and @finished_heats is some(heats) {
     show_season(chosen.team, heats + [chosen.heat])
   } else {
-    router.replace("?pond={chosen.pond.name}&lily={chosen.team.name}&heat={chosen.heat}")
+    visit.set_query("?pond={chosen.pond.name}&lily={chosen.team.name}&heat={chosen.heat}")
   }
 }
 
@@ -48,5 +48,5 @@ pub fn leave_season() {
 }
 
 fn show_season(team: Team, heats: [Heat]) {
-  router.replace("?lily={team.name}&season={heats.map(heat => "{heat}").join("-")}")
+  visit.set_query("?lily={team.name}&season={heats.map(heat => "{heat}").join("-")}")
 }

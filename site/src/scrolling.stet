@@ -1,8 +1,10 @@
 // The scroll bar is the only clock. Play and the time slider work by moving it.
 import browser
+import json { Json }
 import page
 import ./rules/beat { Beat }
 import ./rules/playhead { Playhead, last_position, playhead_at, resting_position }
+import ./visit
 
 const milliseconds_per_beat = 6000.0
 
@@ -42,6 +44,9 @@ data Track {
 // The scroll bar only stops at whole pixels, so the one where the page last put it stands for the
 // exact position that was meant.
 data Mark { track: Track, position: F64 }
+
+Track is Json
+Mark is Json
 
 fn measure() -> Track? {
   (document, track, booth) =
@@ -109,6 +114,41 @@ fn catch_up() {
   } else {
     move_to(carried_over(@position, latest.track, track))
   }
+}
+
+// With no note of where the page was left, this shows the opening screen.
+fn return_to(note: Text?) {
+  left = json.try_decode<Mark>(note else "")
+  pause()
+
+  // The match report has to be drawn before there's room to scroll through it.
+  @position = left?.position else top_position
+  await next_draw()
+  track = measure() else return
+  if left is some(mark) and not track.is_same_size(mark.track) {
+    move_to(carried_over(mark.position, mark.track, track))
+  } else {
+    move_to(left?.position else top_position)
+  }
+}
+
+task come_back {
+  // A page that's kept in memory would play on from the moment that it was left.
+  window.on_pagehide(_ => pause())
+
+  note = visit.arrive()
+  await return_to(if visit.came_by_link() { none } else { note })
+  loop {
+    await Window.wait_for(["popstate"])
+    await return_to(visit.arrive())
+  }
+}
+
+// A browser may drop the page with no warning, so the note is always up to date.
+task keep_note {
+  restart on @position, @mark
+
+  visit.leave_note(json.encode(Mark { ..@mark else return, position: @position }))
 }
 
 task follow_scroll_bar {

@@ -41,13 +41,11 @@ pub view Slider(setting: Int, on.set: Int, ...input) {
     slider.on_pointermove(event => {
       if heading(event.client_x, event.client_y) == :swipe { @gesture = :swipe }
     })
-    slider.on_touchmove(
-      event => {
-        finger = event.target_touches.first() else return
-        @gesture = heading(finger.client_x, finger.client_y) else return
-      },
-      passive: true,
-    )
+
+    slider.on_touchmove(event => {
+      finger = event.target_touches.first() else return
+      @gesture = heading(finger.client_x, finger.client_y) else return
+    }, passive: true)
 
     // The browser has begun to scroll.
     slider.on_pointercancel(_ => if @gesture is not none { @gesture = :swipe })

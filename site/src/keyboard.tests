@@ -1,7 +1,7 @@
 import random
 import test_tabs { BrowserTab, css, open_tab, wait }
 import ./rules/beat { Beat }
-import ./viewer { skip_to, turn_wheel, words }
+import ./viewer { scrolled, skip_to, turn_wheel, words }
 
 with test_tabs
 
@@ -103,4 +103,40 @@ test "in a season's night, no key leaves the season or changes the pick" {
       expect tab.address() == "/?lily=real&season=5"
     }
   }
+}
+
+// Turns the wheel until a control has only just gone off the top of the window.
+fn scroll_past(tab: BrowserTab, control: Str) {
+  box = tab.bounding_box(control)
+  turn_wheel(tab, box.y + box.height + 1.0)
+  expect words(tab, ".clock").starts_with("17:")
+}
+
+fn expect_scrolling_on(tab: BrowserTab, address: Str) {
+  for key in ["down", "down", "down", "end"] {
+    top = scrolled(tab)
+    press(tab, key)
+    expect tab.address() == address and scrolled(tab) > top
+  }
+}
+
+test "before 18:00, Down and End scroll on from a heat slider that's out of sight" {
+  set_time_limit(120s)
+  tab = open_tab("/?pond=mirror&lily=real&heat=5")
+  box = tab.bounding_box("Heat")
+  tab.point_at("Heat", box.width * 0.7, box.height / 2.0)
+  tab.pointer_down()
+  tab.pointer_up()
+  press(tab, "down")
+  expect tab.value("Heat") == "6"
+  scroll_past(tab, "Heat")
+  expect_scrolling_on(tab, "/?pond=mirror&lily=real&heat=6")
+}
+
+test "before 18:00, Down and End scroll on from a lily that's out of sight" {
+  set_time_limit(120s)
+  tab = open_tab("/?pond=mirror&lily=real&heat=5")
+  tab.click("Real Victoria")
+  scroll_past(tab, each("Real Victoria", "Heat"))
+  expect_scrolling_on(tab, "/?pond=mirror&lily=real&heat=5")
 }

@@ -140,3 +140,70 @@ test "before 18:00, Down and End scroll on from a lily that's out of sight" {
   scroll_past(tab, each("Real Victoria", "Heat"))
   expect_scrolling_on(tab, "/?pond=mirror&lily=real&heat=5")
 }
+
+const acting_keys: List<Text> = scrolling_keys + ["left", "right", "enter"]
+
+// How far the page moves for a key, once it has been put at `top`.
+fn distance_for(tab: BrowserTab, key: Str, top: F64) -> F64 {
+  turn_wheel(tab, top - scrolled(tab))
+  press(tab, key)
+  scrolled(tab) - top
+}
+
+// The control has to be out of sight with the page at `top`, and is given the focus at `from`.
+fn expect_keys_pass_by(tab: BrowserTab, control: Str, from: F64, top: F64) {
+  address = tab.address()
+  for key in acting_keys {
+    turn_wheel(tab, from - scrolled(tab))
+    tab.focus(control)
+    distance = distance_for(tab, key, top)
+    expect tab.address() == address
+
+    tab.click(css(".mosaic"))
+    expect distance.is_near(distance_for(tab, key, top), 1.0)
+  }
+}
+
+test "with a control of the opening screen out of sight, each key does what it does with no focus" {
+  set_time_limit(240s)
+  (width, height) = each((1280, 800), (390, 844))
+  tab = open_tab("/?lily=real")
+  tab.resize(width, height)
+  tab.set_frame_rate(10)
+  for control in ["Play a season", "Mirror Lagoon", "Real Victoria", "Heat"] {
+    skip_to(tab, :afternoon)
+    (box, stage) = (tab.bounding_box(control), tab.bounding_box(css(".stage")))
+
+    // On a phone it's still in the window, behind the picture.
+    covered = if width < height { stage.height } else { 0.0 }
+    expect_keys_pass_by(tab, control, 0.0, (box.y + box.height - covered).ceil())
+  }
+}
+
+test "so it does with a control below the window, on the opening screen or in the match report" {
+  set_time_limit(240s)
+  tab = open_tab("/?lily=real")
+  tab.resize(844, 390)
+  tab.set_frame_rate(10)
+  expect_keys_pass_by(tab, "Heat", 0.0, 0.0)
+
+  skip_to(tab, :full_time)
+  full_time = scrolled(tab)
+  for control in ["Heat 0: 2 points from 3 beetles", "On to Cold Snap Reach"] {
+    expect_keys_pass_by(tab, control, full_time, full_time)
+  }
+}
+
+test "a control that's back in sight takes keys, unless one has scrolled past it" {
+  set_time_limit(120s)
+  tab = open_tab("/")
+  tab.focus("Heat")
+  scroll_past(tab, "Heat")
+  turn_wheel(tab, -5000.0)
+  press(tab, "down")
+  expect tab.value("Heat") == "4"
+
+  scroll_past(tab, "Heat")
+  for _ in 0..25 { press(tab, "up") }
+  expect scrolled(tab) == 0.0 and tab.value("Heat") == "4"
+}

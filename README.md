@@ -4,7 +4,9 @@ A scrolling mosaic that reports two nights on a pond as a tournament between fiv
 
 Pick a pond, back a lily, set its heat, and scroll. You can also press Play, or drag the time slider. A jacana and a caiman call the game, and the match report shows what every other heat would have scored. Your pick is kept in the address, so a link shows a friend the same night. Or play a season, which crosses all five ponds and ends with a trophy.
 
-The wheel, a finger, the scroll bar and the scrolling keys all take over from Play. From 18:00 the opening screen takes no keys, so scroll back to it to change your pick.
+The wheel, a finger, the scroll bar and the scrolling keys all take over from Play.
+
+A control takes keys only while its middle is in sight, and not off the window or behind the picture. Otherwise a scrolling key scrolls, Left, Right and Enter do nothing, and the control loses the focus. From 18:00 Tab skips the opening screen too, so scroll back to it to change your pick.
 
 A touch on a slider does nothing until it has gone 10 pixels from where it landed. If by then it has gone at least as far up or down as sideways, or the browser has begun to scroll, it's a swipe, and never moves the slider, whichever way it turns. If it has gone further sideways, it's a drag. One that lifts sooner is a tap, which sets the slider as it lifts.
 
@@ -75,7 +77,7 @@ A *beat* is one of the time slider's 22 steps. The *account* is the line under t
 | Changing the window's size never changes the moment | | With the page open, at random sizes and moments: the clock, standings and commentary in every frame, the tiles, the scroll position and Play's pace. |
 | Coming back never shows a later moment | | Back, Forward and reloads through ten pages, at random sizes and moments: the beat in every frame, and then the clock, standings and commentary. |
 | A swipe never moves a slider | | Random touches on both sliders: the address and both settings in every frame of a swipe, and that a tap or a drag does what the mouse does. |
-| In the night, no key changes the pick, and Tab keeps the beat | | The scrolling keys from each control of the opening screen, and Tab round the page at every beat. |
+| No key changes the pick through a control that's out of sight, and Tab keeps the beat | | Each key from each kind of control, above the window, below it or behind the picture, and in the night. Tab round the page at every beat. |
 | The standings, the latest call and the controls fit the window | | At the tightest sizes and at random ones: each beat's longest call, and a season's screens. In one game each, the seven columns at every beat, and that the last flight's plates clear the upper half of each flower. A wider font or larger text may not fit. |
 | No beetle leaves a closed flower | No beetle gets in or out while a flower is closed. Until it has turned pink, all who came in are still inside. | In every game, that your beetles are drawn behind the shut petals, and that a shut rival's aren't drawn. |
 | A rival's full catch isn't shown before the reopening | Until the reopening, what the rivals caught in the rush makes no difference to the account, the number of tiles in each halo and chart, or the standings' order, ranks, beetles, rations and points. It reaches the commentary only through the clues so far. A shut rival's tiles stay as the rush left them. | In every game, that four other outcomes of the rush give the same charts, tiles, beetles and scent, from 20:40 until the petals start to part. That the captions and the standings' other columns give nothing away but the clues. That a rival's counted beetles show just while it's open, and those of the rush only as they fly in and once the petals part. |
@@ -105,6 +107,6 @@ It's all in site/src.
 - commentary/ turns a game into words. It has the only claims outside rules/.
 - scene/ cuts the mosaic and draws it. It keeps no state.
 - panels/ has the HTML round the picture.
-- league.stet holds the pick and the season, and scrolling.stet the time. visit.stet keeps both for the browser's history.
+- league.stet holds the pick and the season, and scrolling.stet the time. visit.stet keeps both for the browser's history, and keyboard.stet decides where a key goes.
 
 The page uses Stet's look and icons, and extra/data_table for the standings and the season's table. The ponds and lilies are radio buttons and not widgets/tabs, since they're choices in a form with no panel each. It doesn't use Stet's router, which brings people back to a pixel and not to a moment. The charts are drawn here, since they're made of the picture's own tiles.

@@ -1,5 +1,6 @@
 // The Overnight Lily League. The stage stays put while the story scrolls past it.
 import site
+import ./keyboard
 import ./league
 import ./panels/account { Account }
 import ./panels/feed { Feed }
@@ -15,7 +16,7 @@ import ./scrolling
 const config = site.Config { base: "./", render: :in_browser }
 
 view Page() {
-  <main class="league dark" on.keydown={scrolling.give_way_to_key(event.key)}>
+  <main class="league dark" on.keydown={keyboard.hear(event)}>
     <div class="stage">
       <div class="screen">
         <Transport/>

@@ -171,7 +171,7 @@ test "with a control of the opening screen out of sight, each key does what it d
   tab.resize(width, height)
   tab.set_frame_rate(10)
   for control in ["Play a season", "Mirror Lagoon", "Real Victoria", "Heat"] {
-    skip_to(tab, :afternoon)
+    turn_wheel(tab, -scrolled(tab))
     (box, stage) = (tab.bounding_box(control), tab.bounding_box(css(".stage")))
 
     // On a phone it's still in the window, behind the picture.

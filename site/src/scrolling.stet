@@ -205,7 +205,3 @@ task give_way {
   await Window.wait_for(["wheel", "touchmove"])
   @is_playing = false
 }
-
-pub fn give_way_to_key(key: Str) {
-  if key is "ArrowUp" | "ArrowDown" | "PageUp" | "PageDown" | "Home" | "End" | " " { pause() }
-}

@@ -1,0 +1,54 @@
+// Sees that a key that's meant to scroll does so, wherever the focus was left.
+import browser
+import page
+import ./scrolling
+
+// Chromium's own steps, in pixels and as a share of the window's height.
+const line = 40.0
+const screenful = 0.875
+
+// How far down a key scrolls the page, or none if it isn't a scrolling key.
+fn scroll_distance(event: KeyEvent) -> F64? {
+  page_down = screenful * F64(Window.size().1)
+  whole_page = (try page.rect("html")).height
+  match event.key {
+    "ArrowDown" => line
+    "ArrowUp" => -line
+    "PageDown" => page_down
+    "PageUp" => -page_down
+    " " => if event.shift { -page_down } else { page_down }
+    "End" => whole_page
+    "Home" => -whole_page
+    else => none
+  }
+}
+
+// Whether its middle is on the screen, even after a pinch, and isn't behind the picture.
+fn is_in_sight(control: HTMLElement) -> Bool {
+  box = control.get_bounding_client_rect()
+  (x, y) = (box.x + box.width / 2.0, box.y + box.height / 2.0)
+  shown = window.visual_viewport else return false
+  0.0 <= x - shown.offset_left <= shown.width
+    and 0.0 <= y - shown.offset_top <= shown.height
+    and control.contains(document.element_from_point(x, y))
+}
+
+pub fn hear(event: KeyEvent) {
+  distance = scroll_distance(event)
+  if distance is not none { scrolling.pause() }
+  if distance is none and event.key is not "ArrowLeft" | "ArrowRight" | "Enter" { return }
+
+  control = document.active_element?.as<HTMLElement>() else return
+  if not control.matches("button, input") or is_in_sight(control) { return }
+
+  // It gives up the focus, so that the same key can't reach it once it has scrolled back into
+  // sight.
+  control.blur()
+
+  // A shortcut, such as Back, is left to the browser, unless a slider would take it.
+  if (event.alt or event.meta) and not control.matches("[type=range]") { return }
+
+  // The control would still get this one press, so the page scrolls in the browser's place.
+  event.prevent_default()
+  if distance is some(down) { window.scroll_by(0.0, down) }
+}

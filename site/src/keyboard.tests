@@ -90,6 +90,18 @@ test "the keys that press Play's button start it and stop it" {
   }
 }
 
+test "Space takes over from Play just after Scroll into dusk" {
+  set_time_limit(120s)
+  tab = open_tab("/")
+  tab.set_frame_rate(10)
+  tab.click("Scroll into dusk")
+  wait(2s)
+  press(tab, "space")
+  clock = words(tab, ".clock")
+  wait(7s)
+  expect words(tab, ".transport button, .clock") == "Play | {clock}"
+}
+
 test "in a season's night, no key leaves the season or changes the pick" {
   set_time_limit(180s)
   tab = open_tab("/?lily=real&season=5")

@@ -1,32 +1,54 @@
 #!/usr/bin/env node
-// A page test's browser has no scroll bar, and doesn't scroll smoothly.
+// Any way of scrolling takes over from Play. A page test's browser has no scroll bar, and doesn't
+// scroll smoothly.
 import assert from "node:assert/strict"
 import { withTab } from "./support/chromium.mjs"
 
 const [width, height] = [1300, 900]
 const barMiddle = width - 7
+const [up, down] = [-1, 1]
 const midnight = 9
 
-async function startPlaying(tab) {
-  await tab.skipTo(midnight)
-  const top = await tab.run(() => scrollY)
-  await tab.click(".transport button")
-  await tab.until(top => scrollY > top, top)
-}
-
 await withTab(["--enable-smooth-scrolling"], async tab => {
+  const scrollBy = (top, behavior) => tab.run((top, behavior) => {
+    window.takenAt = scrollY
+    scrollBy({ top, behavior })
+  }, top, behavior)
+
+  // Each has its name, how often to try it, the way that it goes and the least that it may go.
+  const means = [
+    ["the up arrow", 12, up, 20, () => tab.clickAt(barMiddle, 7, 100)],
+    ["the down arrow", 12, down, 20, () => tab.clickAt(barMiddle, height - 7, 100)],
+    ["a flick of the up arrow", 3, up, 20, () => tab.clickAt(barMiddle, 7)],
+    ["a flick of the down arrow", 3, down, 20, () => tab.clickAt(barMiddle, height - 7)],
+    ["the track above the thumb", 2, up, 400, () => tab.clickAt(barMiddle, 100)],
+    ["the track below the thumb", 2, down, 400, () => tab.clickAt(barMiddle, height - 100)],
+
+    // These stand for whatever scrolls with no event of its own, such as a screen reader.
+    ["a pixel up", 2, up, 1, () => scrollBy(-1, "instant")],
+    ["a pixel down", 2, down, 1, () => scrollBy(1, "instant")],
+    ["a smooth scroll up", 3, up, 20, () => scrollBy(-40, "smooth")],
+    ["a smooth scroll down", 3, down, 20, () => scrollBy(40, "smooth")],
+  ]
+
   await tab.resize(width, height)
   await tab.visit("/?pond=mirror&lily=real&heat=5")
-  await tab.run(() => addEventListener("pointerdown", () => { window.pressedAt = scrollY }, true))
+  await tab.run(() => addEventListener("pointerdown", () => { window.takenAt = scrollY }, true))
 
-  for (const [arrow, y, way] of [["up", 7, -1], ["down", height - 7, 1]]) {
-    for (let attempt = 0; attempt < 12; attempt++) {
-      await startPlaying(tab)
-      await tab.clickAt(barMiddle, y, 100)
-      assert.equal(await tab.text(".transport button"), "Play", `the ${arrow} arrow didn't stop Play`)
+  const faults = []
+  for (const [name, tries, way, least, scroll] of means) {
+    for (let attempt = 0; attempt < tries; attempt++) {
+      await tab.skipTo(midnight)
+      const top = await tab.run(() => scrollY)
+      await tab.click(".transport button")
+      await tab.until(top => scrollY > top, top)
+      await scroll()
       await tab.settle()
-      const moved = await tab.run(() => scrollY - pressedAt)
-      assert.ok(moved * way >= 20, `the ${arrow} arrow moved the page ${moved} pixels`)
+      const moved = await tab.run(() => scrollY - takenAt)
+      if (await tab.text(".transport button") !== "Play") faults.push(`Play went on after ${name}`)
+      else if (moved * way < least) faults.push(`${name} moved the page ${moved} pixels`)
     }
   }
+
+  assert.deepEqual(faults, [])
 })

@@ -102,6 +102,29 @@ test "Space takes over from Play just after Scroll into dusk" {
   expect words(tab, ".transport button, .clock") == "Play | {clock}"
 }
 
+test "after Scroll into dusk, every scrolling key stops Play, and none starts it again" {
+  set_time_limit(180s)
+  tab = open_tab("/")
+  tab.set_frame_rate(10)
+  for starter in ["click", "enter", "space"] {
+    for key in scrolling_keys {
+      turn_wheel(tab, -scrolled(tab))
+      if starter == "click" {
+        tab.click("Scroll into dusk")
+      } else {
+        tab.press_in("Scroll into dusk", starter)
+      }
+
+      wait(500ms)
+      expect words(tab, ".transport button") == "Pause"
+      for later_key in [key, "shift+space"] {
+        press(tab, later_key)
+        expect words(tab, ".transport button") == "Play"
+      }
+    }
+  }
+}
+
 test "in a season's night, no key leaves the season or changes the pick" {
   set_time_limit(180s)
   tab = open_tab("/?lily=real&season=5")

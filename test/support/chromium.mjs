@@ -56,10 +56,11 @@ class Tab {
     throw Error(`this never came true: ${code} ${values}`)
   }
 
-  // Waits until the page has held still for ten frames.
+  // Waits until the page has held still for ten frames, or gives up after sixty.
   settle() {
     return this.run(async () => {
-      for (let still = 0, top = scrollY; still < 10; top = scrollY) {
+      for (let frame = 0, still = 0; frame < 60 && still < 10; frame++) {
+        const top = scrollY
         await new Promise(requestAnimationFrame)
         still = scrollY === top ? still + 1 : 0
       }

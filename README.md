@@ -4,7 +4,7 @@ A scrolling mosaic that reports two nights on a pond as a tournament between fiv
 
 Pick a pond, back a lily, set its heat, and scroll. You can also press Play, or drag the time slider. A jacana and a caiman call the game, and the match report shows what every other heat would have scored. Your pick is kept in the address, so a link shows a friend the same night. Or play a season, which crosses all five ponds and ends with a trophy.
 
-The wheel, a finger, the scroll bar and the scrolling keys all take over from Play.
+The wheel, a finger, the scroll bar and the scrolling keys all take over from Play, and so does anything else that moves the page by a pixel. Play can't notice a smooth scroll that a script starts, such as an extension's, and cancels it. Space presses the Play button if that has the focus. "Scroll into dusk" gives up the focus, so Space then scrolls.
 
 A control takes keys only while its middle is in sight, and not off the window or behind the picture. Otherwise a scrolling key scrolls, Left, Right and Enter do nothing, and the control loses the focus. From 18:00 Tab skips the opening screen too, so scroll back to it to change your pick.
 
@@ -17,6 +17,7 @@ Back, Forward and a reload return to the moment that you left, at any window siz
     stet run --watch    # serves the page, and prints its address
     stet prove          # proves the claims
     stet test           # runs the tests, some of them in Chromium
+    stet test --scripts # also runs those in test/, which need node and drive Chromium themselves
 
 One slow test, which scrolls through all 275 single nights and back, only runs with `stet test --browser --only 275`.
 
@@ -76,6 +77,7 @@ A *beat* is one of the time slider's 22 steps. The *account* is the line under t
 | Scrolling back returns each tile | | A browser test scrolls to full time and back, and compares the tiles, labels, standings and commentary at six stops. It plays 25 single nights, which have each lily on each pond and every heat, and a season's round on each pond. |
 | Changing the window's size never changes the moment | | With the page open, at random sizes and moments: the clock, standings and commentary in every frame, the tiles, the scroll position and Play's pace. |
 | Coming back never shows a later moment | | Back, Forward and reloads through ten pages, at random sizes and moments: the beat in every frame, and then the clock, standings and commentary. |
+| Scrolling stops Play | | The wheel, a finger, each scrolling key, the scroll bar's arrows and track, and a scroll of one pixel. |
 | A swipe never moves a slider | | Random touches on both sliders: the address and both settings in every frame of a swipe, and that a tap or a drag does what the mouse does. |
 | No key changes the pick through a control that's out of sight, and Tab keeps the beat | | Each key from each kind of control, above the window, below it or behind the picture, and in the night. Tab round the page at every beat. |
 | The standings, the latest call and the controls fit the window | | At the tightest sizes and at random ones: each beat's longest call, and a season's screens. In one game each, the seven columns at every beat, and that the last flight's plates clear the upper half of each flower. A wider font or larger text may not fit. |

@@ -33,12 +33,16 @@ fn is_in_sight(control: HTMLElement) -> Bool {
     and control.contains(document.element_from_point(x, y))
 }
 
+fn focused() -> HTMLElement? { document.active_element?.as<HTMLElement>() }
+
+pub fn drop_focus() { (focused() else return).blur() }
+
 pub fn hear(event: KeyEvent) {
   distance = scroll_distance(event)
   if distance is not none { scrolling.pause() }
   if distance is none and event.key is not "ArrowLeft" | "ArrowRight" | "Enter" { return }
 
-  control = document.active_element?.as<HTMLElement>() else return
+  control = focused() else return
   if not control.matches("button, input") or is_in_sight(control) { return }
 
   // It gives up the focus, so that the same key can't reach it once it has scrolled back into

@@ -14,8 +14,8 @@ pub const track_screens = 15
 // Positions from here up to 0 scroll through an opening screen that's too tall for the window.
 const top_position = -1.0
 
-// Play gives way when the page is further than this many beats from where it put it.
-const interference = 0.01
+// Play gives way when the page is further than this many pixels from where it put it.
+const interference = 0.5
 
 var position = top_position
 var mark: Mark? = none
@@ -188,7 +188,7 @@ task play {
     catch_up()
     latest = @mark else break
     if latest.position >= latest.track.end() { break }
-    if not @position.is_near(latest.position, interference) { break }
+    if not (measure() else break).scrolled.is_near(latest.track.scrolled, interference) { break }
 
     // A hidden tab gets no frames, so a long gap counts as a short one.
     move_to(latest.position + min(frame - last_frame, 250.0) / milliseconds_per_beat)
@@ -202,6 +202,8 @@ task play {
 task give_way {
   run while @is_playing
 
+  // The page covers the window, so only a press on the scroll bar lands on the root.
+  window.on_pointerdown(event => if event.target?.as<HTMLHtmlElement>() is not none { pause() })
   await Window.wait_for(["wheel", "touchmove"])
   @is_playing = false
 }

@@ -73,6 +73,20 @@ test "the heat slider takes keys again after a swipe from it has run on into the
   expect words(tab, "output") == "6"
 }
 
+test "a swipe takes over from Play, even from a slider" {
+  set_time_limit(120s)
+  tab = open_phone(the_game)
+  tab.set_frame_rate(10)
+  for start in ["Time", css(".feed")] {
+    skip_to(tab, :midnight)
+    tab.tap("Play")
+    wait(1s)
+    expect words(tab, ".transport button") == "Pause"
+    touch(tab, start, 100.0, down: 40.0)
+    expect words(tab, ".transport button") == "Play"
+  }
+}
+
 // Each case takes a second or two in Chromium, so these tests draw their own, and share one tab.
 const drawn_cases = 12
 

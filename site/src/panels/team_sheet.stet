@@ -2,6 +2,7 @@
 // after round 1 the lily.
 import icons { Icon }
 import ../commentary/call { tiles }
+import ../keyboard
 import ../league
 import ../rules/game { Pick }
 import ../rules/gold { max_roots }
@@ -22,10 +23,16 @@ pub view TeamSheet() {
     <PondChoice pick={league.pick}/>
     <LilyChoice pick={league.pick}/>
     <HeatChoice pick={league.pick}/>
-    <button class="primary" on.click={scrolling.start_playing()}>
+    <button class="primary" on.click={scroll_into_dusk()}>
       <Icon name={icons.chevrons_down}/>"Scroll into dusk"
     </button>
   </section>
+}
+
+// If the button kept the focus, Space would press it again where it should take over from Play.
+fn scroll_into_dusk() {
+  keyboard.drop_focus()
+  scrolling.start_playing()
 }
 
 fn switch_play() {

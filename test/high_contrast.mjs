@@ -1,0 +1,87 @@
+#!/usr/bin/env node
+// Reads the page from its pixels in high contrast, which a page test can't turn on.
+import assert from "node:assert/strict"
+import { withTab } from "./support/chromium.mjs"
+
+const fullTime = 21
+
+// The least contrasts that WCAG allows.
+const [forShapes, forText] = [3, 4.5]
+
+// This runs in the page, and says what a picture of it shows.
+async function readPicture(png, forShapes, forText) {
+  const bitmap = await createImageBitmap(new Blob([Uint8Array.from(atob(png), c => c.charCodeAt(0))]))
+  const pen = new OffscreenCanvas(bitmap.width, bitmap.height).getContext("2d", { willReadFrequently: true })
+  pen.drawImage(bitmap, 0, 0)
+
+  const linear = byte => byte <= 10 ? byte / 255 / 12.92 : ((byte / 255 + 0.055) / 1.055) ** 2.4
+  const shades = ({ x, y, width = 1, height = 1 }) => {
+    const { data } = pen.getImageData(x, y, width, height)
+    return Array.from({ length: data.length / 4 }, (_, i) =>
+      0.2126 * linear(data[4 * i]) + 0.7152 * linear(data[4 * i + 1]) + 0.0722 * linear(data[4 * i + 2]) + 0.05)
+  }
+  const contrast = (...areas) => Math.max(...areas.flatMap(shades)) / Math.min(...areas.flatMap(shades))
+  const all = (selector, within = document) => [...within.querySelectorAll(selector)]
+  const box = element => element.getBoundingClientRect()
+  const standsOut = element => contrast({ x: box(element).x + 3, y: box(element).y + 3 }, { x: 1, y: 1 }) >= forShapes
+
+  function isReadable(text) {
+    const range = document.createRange()
+    range.selectNodeContents(text)
+    return contrast(box(range)) >= forText
+  }
+
+  function look(block) {
+    const { x, y, width, height } = box(block)
+    const beside = { x: x - 2, y: y + height / 2 }
+    if (contrast(beside, { x: x + width / 2, y: beside.y }) >= forShapes) return "solid"
+    return contrast({ ...beside, width: 4 }) >= forShapes ? "hollow" : "unseen"
+  }
+
+  return {
+    chosen: all(".choice").filter(choice => box(choice).y > 0 && standsOut(choice))
+      .map(choice => choice.querySelector("input").ariaLabel),
+    columns: all(".option").map(column => ({
+      score: isReadable(column.querySelector(".score")) ? Number(column.querySelector(".score").textContent) : "unreadable",
+      solid: all(".block", column).filter(block => look(block) === "solid").length,
+      hollow: all(".block", column).filter(block => look(block) === "hollow").length,
+      isMarked: standsOut(column),
+    })),
+  }
+}
+
+await withTab([], async tab => {
+  async function see() {
+    const { data } = await tab.send("Page.captureScreenshot")
+    return tab.run(readPicture, data, forShapes, forText)
+  }
+
+  async function showReport() {
+    await tab.skipTo(fullTime)
+    await tab.click("#booth > button")
+    await tab.settle()
+  }
+
+  await tab.resize(1280, 800)
+  for (const theme of ["dark", "light"]) {
+    const features = [{ name: "forced-colors", value: "active" }, { name: "prefers-color-scheme", value: theme }]
+    await tab.send("Emulation.setEmulatedMedia", { features })
+    await tab.visit("/elsewhere")
+    await tab.visit("/?pond=gale&lily=real&heat=8")
+    const { chosen } = await see()
+    await showReport()
+    const { columns } = await see()
+    const scores = [2, 3, 6, 7, 8, 6, 5, 3, 1, 0, 0]
+    assert.deepEqual(
+      {
+        theme,
+        chosen,
+        scores: columns.map(column => column.score),
+        solid: columns.map(column => column.solid),
+        hollow: [columns[4].hollow, columns[8].hollow],
+        marked: columns.flatMap((column, heat) => column.isMarked ? [heat] : []),
+      },
+      { theme, chosen: ["Gale Flats", "Real Victoria"], scores, solid: scores, hollow: [2, 12], marked: [8] },
+    )
+  }
+})

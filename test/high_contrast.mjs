@@ -3,7 +3,18 @@
 import assert from "node:assert/strict"
 import { withTab } from "./support/chromium.mjs"
 
-const fullTime = 21
+const [chill, fullTime] = [11, 21]
+
+// Each pond and each lily, a played heat that wins, and a season's challenger and crowning.
+const games = [
+  "pond=mirror&lily=real&heat=5",
+  "pond=frost&lily=padfield&heat=0",
+  "pond=carnival&lily=inter&heat=10",
+  "pond=whisper&lily=sporting&heat=3",
+  "pond=gale&lily=dynamo&heat=7",
+  "lily=real&season=5-8",
+  "lily=inter&season=5-8-2-9-4",
+]
 
 // The least contrasts that WCAG allows.
 const [forShapes, forText] = [3, 4.5]
@@ -28,7 +39,7 @@ async function readPicture(png, forShapes, forText) {
   function isReadable(text) {
     const range = document.createRange()
     range.selectNodeContents(text)
-    return contrast(box(range)) >= forText
+    return box(range).width >= 1 && contrast(box(range)) >= forText
   }
 
   function look(block) {
@@ -38,7 +49,14 @@ async function readPicture(png, forShapes, forText) {
     return contrast({ ...beside, width: 4 }) >= forShapes ? "hollow" : "unseen"
   }
 
+  // The mosaic keeps its own colors, and the feed fades out its earlier calls.
+  const texts = all("main *:not(svg *, .sr-only, article:not(.latest) *)")
+    .flatMap(element => [...element.childNodes].filter(node => node.nodeType === Node.TEXT_NODE && node.data.trim()))
+    .filter(text => box(text.parentNode).y >= 0 && box(text.parentNode).bottom <= innerHeight)
+
   return {
+    texts: texts.length,
+    unreadable: texts.filter(text => !isReadable(text)).map(text => text.data),
     chosen: all(".choice").filter(choice => box(choice).y > 0 && standsOut(choice))
       .map(choice => choice.querySelector("input").ariaLabel),
     columns: all(".option").map(column => ({
@@ -52,8 +70,24 @@ async function readPicture(png, forShapes, forText) {
 
 await withTab([], async tab => {
   async function see() {
+    await tab.run(() => document.getAnimations().forEach(animation => animation.finish()))
     const { data } = await tab.send("Page.captureScreenshot")
     return tab.run(readPicture, data, forShapes, forText)
+  }
+
+  // What's drawn has to be what a screen reader is told.
+  async function expectDrawnAsSpoken(where) {
+    const { texts, ...drawn } = await see()
+    const spoken = await tab.run(() => ({
+      unreadable: [],
+      chosen: scrollY > 0 ? [] : [...document.querySelectorAll(":checked")].map(choice => choice.ariaLabel),
+      columns: [...document.querySelectorAll(".option")].map(column => {
+        const [, score, guests] = column.ariaLabel.match(/\d+/g).map(Number)
+        return { score, solid: score, hollow: guests - score, isMarked: column.ariaCurrent === "true" }
+      }),
+    }))
+    assert.ok(texts > 20)
+    assert.deepEqual({ where, ...drawn }, { where, ...spoken })
   }
 
   async function showReport() {
@@ -83,5 +117,16 @@ await withTab([], async tab => {
       },
       { theme, chosen: ["Gale Flats", "Real Victoria"], scores, solid: scores, hollow: [2, 12], marked: [8] },
     )
+
+    for (const query of games) {
+      await tab.visit(`/?${query}`)
+      await tab.hover(".choice:has(:checked)")
+      await expectDrawnAsSpoken(`${theme}, ${query}, opening screen`)
+      await tab.skipTo(chill)
+      await expectDrawnAsSpoken(`${theme}, ${query}, lock-in`)
+      await showReport()
+      if (!query.includes("season")) await tab.hover(".option[aria-current]")
+      await expectDrawnAsSpoken(`${theme}, ${query}, match report`)
+    }
   }
 })

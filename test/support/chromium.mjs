@@ -102,9 +102,18 @@ class Tab {
     await Promise.all([mouse("mousePressed", "left"), sleep(heldFor).then(() => mouse("mouseReleased", "left"))])
   }
 
-  async click(selector) {
+  async middleOf(selector) {
     const { x, y, width, height } = await this.box(selector)
-    await this.clickAt(x + width / 2, y + height / 2)
+    return { x: x + width / 2, y: y + height / 2 }
+  }
+
+  async hover(selector) {
+    await this.send("Input.dispatchMouseEvent", { type: "mouseMoved", ...await this.middleOf(selector) })
+  }
+
+  async click(selector) {
+    const { x, y } = await this.middleOf(selector)
+    await this.clickAt(x, y)
   }
 }
 

@@ -14,6 +14,8 @@ The page fits any window of at least 320 by 550, either way up. Resizing the win
 
 Back, Forward and a reload return to the moment that you left, at any window size, with Play stopped. Each visit has its own moment, which is kept in the tab's session storage and not in the address, so a link starts at the opening screen. If the browser refuses that storage, or it's full or has been cleared, a page that has to load again shows the opening screen.
 
+In high contrast the mosaic keeps its colors, and the rest takes the theme's. Your pond and lily are highlighted, and so is the played heat in the match report, where beetles that scored are solid.
+
     stet run --watch    # serves the page, and prints its address
     stet prove          # proves the claims
     stet test           # runs the tests, some of them in Chromium
@@ -81,6 +83,7 @@ A *beat* is one of the time slider's 22 steps. The *account* is the line under t
 | A swipe never moves a slider | | Random touches on both sliders: the address and both settings in every frame of a swipe, and that a tap or a drag does what the mouse does. |
 | No key changes the pick through a control that's out of sight, and Tab keeps the beat | | Each key from each kind of control, above the window, below it or behind the picture, and in the night. Tab round the page at every beat. |
 | The standings, the latest call and the controls fit the window | | At the tightest sizes and at random ones: each beat's longest call, and a season's screens. In one game each, the seven columns at every beat, and that the last flight's plates clear the upper half of each flower. A wider font or larger text may not fit. |
+| High contrast loses no score or choice | | From the pixels, in a dark theme and a light one, on each pond and with each lily: that the text can be read, the choices are marked and each block is solid or hollow as it should be. |
 | No beetle leaves a closed flower | No beetle gets in or out while a flower is closed. Until it has turned pink, all who came in are still inside. | In every game, that your beetles are drawn behind the shut petals, and that a shut rival's aren't drawn. |
 | A rival's full catch isn't shown before the reopening | Until the reopening, what the rivals caught in the rush makes no difference to the account, the number of tiles in each halo and chart, or the standings' order, ranks, beetles, rations and points. It reaches the commentary only through the clues so far. A shut rival's tiles stay as the rush left them. | In every game, that four other outcomes of the rush give the same charts, tiles, beetles and scent, from 20:40 until the petals start to part. That the captions and the standings' other columns give nothing away but the clues. That a rival's counted beetles show just while it's open, and those of the rush only as they fly in and once the petals part. |
 | Only dusted beetles score, and only if they're fed | A flower sheds its pollen before it turns pink, and nobody has a point before the last flight. A beetle scores if it sets out with the tiles for all of its legs, and ditches if not. A lily's points are the number that score, and the title goes to just those with the most. | In every game, the match report's figures, winners and advice, and that just the beetles that scored are drawn and counted in the fresh flowers. In two, the signs as the browser draws them. |

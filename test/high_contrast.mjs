@@ -34,7 +34,8 @@ async function readPicture(png, forShapes, forText) {
   const contrast = (...areas) => Math.max(...areas.flatMap(shades)) / Math.min(...areas.flatMap(shades))
   const all = (selector, within = document) => [...within.querySelectorAll(selector)]
   const box = element => element.getBoundingClientRect()
-  const standsOut = element => contrast({ x: box(element).x + 3, y: box(element).y + 3 }, { x: 1, y: 1 }) >= forShapes
+  const isInked = area => contrast(area, { x: 1, y: 1 }) >= forShapes
+  const standsOut = element => isInked({ x: box(element).x + 3, y: box(element).y + 3 })
 
   function isReadable(text) {
     const range = document.createRange()
@@ -44,9 +45,8 @@ async function readPicture(png, forShapes, forText) {
 
   function look(block) {
     const { x, y, width, height } = box(block)
-    const beside = { x: x - 2, y: y + height / 2 }
-    if (contrast(beside, { x: x + width / 2, y: beside.y }) >= forShapes) return "solid"
-    return contrast({ ...beside, width: 4 }) >= forShapes ? "hollow" : "unseen"
+    if (isInked({ x: x + width / 2, y: y + height / 2 })) return "solid"
+    return isInked({ x: x - 1, y: y + height / 2, width: 3 }) ? "hollow" : "unseen"
   }
 
   // The mosaic keeps its own colors, and the feed fades out its earlier calls.
@@ -63,7 +63,7 @@ async function readPicture(png, forShapes, forText) {
       score: isReadable(column.querySelector(".score")) ? Number(column.querySelector(".score").textContent) : "unreadable",
       solid: all(".block", column).filter(block => look(block) === "solid").length,
       hollow: all(".block", column).filter(block => look(block) === "hollow").length,
-      isMarked: standsOut(column),
+      isMarked: standsOut(column.querySelector(".setting")),
     })),
   }
 }

@@ -33,3 +33,21 @@ dd { margin: 0; font-size: 1.2rem; font-weight: 700; color: var(--gold); }
 .block.counts { background: var(--tint); opacity: 1; }
 .setting { font-weight: 700; color: #ff8a5c; }
 .score { font-weight: 700; }
+
+/* High contrast takes away backgrounds, so this is drawn in the theme's own colors. The played
+   column is framed, since on a fill its hollow blocks would look like the others' solid ones. */
+@media (forced-colors: active) {
+  .option { --tint: CanvasText; forced-color-adjust: none; }
+  .option, .option:hover, .option[aria-current] { background: Canvas; color: CanvasText; outline-color: CanvasText; }
+  .option[aria-current] { border-color: Highlight; box-shadow: 0 0 0 2px Highlight; }
+  .block { opacity: 1; }
+  .setting { color: inherit; }
+
+  [aria-current] .setting {
+    align-self: stretch;
+    box-shadow: 0 0.25rem Highlight;
+    background: Highlight;
+    color: HighlightText;
+    text-align: center;
+  }
+}

@@ -54,3 +54,9 @@ fieldset :global([type="range"]) { display: block; width: 100%; }
 .budget { display: flex; justify-content: space-between; }
 output, .burn b { color: #ff8a5c; }
 .food b { color: var(--gold); }
+
+/* High contrast takes away backgrounds, so the choice is marked in the theme's own colors. */
+@media (forced-colors: active) {
+  .choice:has(:checked) { forced-color-adjust: none; border-color: Highlight; background: Highlight; color: HighlightText; }
+  .choice:has(:focus-visible) { outline-color: CanvasText; }
+}

@@ -1,11 +1,16 @@
 // The page's entry in the tab's history, which has an address and a note of the moment. Stet's
 // router would scroll anyone who came back to their old pixel, and at another size that's another
-// moment. So nothing here may import it.
+// moment. So no file may import it.
 import browser
 import page
 import web
 
+// A held key changes the pick quickly, and Safari refuses more than 100 addresses in ten seconds.
+// So after this many in a burst, the address takes only four a second.
+const most_spare_changes = 50
+
 var search = window.location.search
+var spare_changes = most_spare_changes
 
 // Two visits to one address are two entries. This is kept in the entry, and names its note.
 var note_key = ""
@@ -14,15 +19,21 @@ pub fn query(name: Str) -> Text? {
   web.query_pairs(@search).first_where(pair => pair.0 == name).map(pair => pair.1)
 }
 
-// A browser refuses a flood of changes, such as a held key makes, so this tries until it's heard.
 pub action set_query(to: Text) {
   restart if running
 
   @search = to
+  if @spare_changes == 0 { await until @spare_changes > 0 }
+  @spare_changes -= 1
+  window.history.replace_state(window.history.state, "", to) catch _ {}
+}
+
+task earn_changes {
+  run while @spare_changes < most_spare_changes
+
   loop {
-    window.history.replace_state(window.history.state, "", to) catch _ {}
-    if window.location.search == to { return }
     await sleep(250ms)
+    @spare_changes += 1
   }
 }
 

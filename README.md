@@ -6,26 +6,22 @@ Pick a pond, back a lily, set its heat, and scroll. You can also press Play, or 
 
 The wheel, a finger, the scroll bar and the scrolling keys all take over from Play, and so does anything else that moves the page by a pixel. Play can't notice a smooth scroll that a script starts, such as an extension's, and cancels it. Space presses the Play button if that has the focus. "Scroll into dusk" gives up the focus, so Space then scrolls.
 
-A control takes keys only while its middle is in sight, and not off the window or behind the picture. Otherwise a scrolling key scrolls, Left, Right and Enter do nothing, and the control loses the focus. From 18:00 Tab skips the opening screen too, so scroll back to it to change your pick.
+A control takes keys only while its middle is in sight, and not off the window or behind the picture. Otherwise a scrolling key scrolls, Left, Right and Enter do nothing, and the control loses the focus. From 18:00 Tab skips the opening screen too, so scroll back to it to change your pick. A double click's second click may reach the next screen.
 
 A touch on a slider does nothing until it has gone 10 pixels from where it landed. If by then it has gone at least as far up or down as sideways, or the browser has begun to scroll, it's a swipe, and never moves the slider, whichever way it turns. If it has gone further sideways, it's a drag. One that lifts sooner is a tap, which sets the slider as it lifts.
 
-The page fits any window of at least 320 by 550, either way up. Resizing the window or turning a phone leaves you at the same moment, and Play goes on if it was going. The opening screen stays in view, and so does the match report, which goes back to its heading if you had scrolled past that.
+The page fits any window of at least 320 by 550, either way up, in the usual font and text size. The picture's text shrinks with the picture. Resizing the window or turning a phone leaves you at the same moment, and Play goes on if it was going. The opening screen stays in view, and so does the match report, which goes back to its heading if you had scrolled past that.
 
-Back, Forward and a reload return to the moment that you left, at any window size, with Play stopped. Each visit has its own moment, which is kept in the tab's session storage and not in the address, so a link starts at the opening screen. If the browser refuses that storage, or it's full or has been cleared, a page that has to load again shows the opening screen.
+Back, Forward and a reload return to the moment that you left, at any window size, with Play stopped. Each visit has its own moment, which is kept in the tab's session storage and not in the address, so a link starts at the opening screen, unless it names a part of the page, as `#report` does. If the browser refuses that storage, or it's full or has been cleared, a page that has to load again shows the opening screen.
 
 In high contrast the mosaic keeps its colors, and the rest takes the theme's. Your pond and lily are highlighted, and so is the played heat in the match report, where beetles that scored are solid.
 
-    stet run --watch    # serves the page, and prints its address
-    stet prove          # proves the claims
-    stet test           # runs the tests, some of them in Chromium
-    stet test --scripts # also runs those in test/, which need node and drive Chromium themselves
+    stet run --watch      # serves the page, and prints its address
+    stet prove            # proves the claims
+    stet test             # runs the tests, some of them in Chromium
+    stet test --scripts   # also runs those in test/, which need node and drive Chromium themselves
 
 One slow test, which scrolls through all 275 single nights and back, only runs with `stet test --browser --only 275`.
-
-## A question for the owner
-
-Should a rival's ration show during the lock-in? For now it's a "?", because the rule that a rival's catch stays hidden came first. Its halo is known, so "1.3" from 20 tiles would say that it has 15 guests.
 
 ## The game
 
@@ -44,7 +40,7 @@ The ponds and all of their figures are made up, and there's no luck in the resul
 - **Energy.** Each lily has a halo of 60 gold tiles, and in a season what it has just banked as well. For each of the four waves it burns as many as its heat, whether or not anyone comes.
 - **A beetle's choice.** Beetles choose one at a time. A flower's appeal is 4, plus its heat times the pond's scent, plus its nearness, which goes from 4 for the flower nearest to the beetle's bank down to 0 for the furthest. A beetle divides each flower's appeal by the number of guests that it would have, counting itself and those of earlier waves, and takes the flower where that comes to most. A tie goes to the flower on the left, even in the rush.
 - **The catch.** The rush is too quick to count, and in a rival's flower it burrows out of sight. The beetles that were counted before it stay in view until the petals shut over them, at 21:15. You can see into your own flower, but a rival's tiles are dimmed and stay where they were last seen until it reopens. As its petals part, they uncover the counted beetles, and the rest dig themselves out in time for the count at 18:30.
-- **The clues.** Five readings hint at what's inside each flower. The sag, at 00:00, is 2 mm for each guest plus up to 6. The rustles, at 02:00, are 6 for each guest plus up to 29. The thermometer, at 04:00, is exact. The chews, at 12:00, are 8 to 12 for each tile of that meal. The heron's stare, at 15:30, is a second for each guest plus 2 to 21. The errors are the same at every visit.
+- **The clues.** Five readings hint at what's inside each flower. The sag, at 00:00, is 2 mm for each guest plus up to 6. The rustles, at 02:00, are 6 for each guest plus up to 29. The thermometer, at 04:00, is exact. The chews, at 12:00, are 8 to 12 for each tile of that meal. The heron's stare, at 15:30, is a second for each guest plus 2 to 21. The errors are the same at every visit. The commentary says that the rustles agree with the sag only if both name just the same rivals.
 - **What may give a catch away.** A catch may show as the petals part, from 18:02, while the standings still say "9 + ?". A patient viewer may count the rush, since each beetle flies to its real flower. The clues may settle a catch, for someone who knows their errors.
 - **Meals.** There are six, at 22:00, 00:00, 02:00, 06:00, 12:00 and 15:30. At each, every guest eats one tile from the halo. They're served in the order in which they arrived, starting from the first at every meal, so when tiles run short the last to arrive go without.
 - **The cold.** A flower is as warm as the night's low plus its heat. At 04:00, each guest shivers away one tile for each degree that its flower is below 26°C, or all that it has eaten if that's less.
@@ -59,7 +55,7 @@ The ponds and all of their figures are made up, and there's no luck in the resul
 
 A single night is the default. "Play a season" starts five rounds, one on each pond in the order above, and each is a night of the game.
 
-- **Rounds.** You choose your lily in round 1, and keep it. Your heat starts where you last set it, in a new season too. You may scroll back and change it until you go on to the next pond. "Leave the season" gives the single night with that pond, lily and heat.
+- **Rounds.** You choose your lily in round 1, and keep it. Your heat starts where you last set it, in a new season too. You may scroll back and change it until you go on to the next pond. "Leave the season" gives the single night with that pond, lily and heat. It doesn't ask first, and Back doesn't undo it, but the season's address still reopens it.
 - **Roots.** At full time each lily banks the tiles that are still in its halo, up to 6. Tiles in beetles aren't banked. It starts the next round with 60 plus what it has just banked, so never more than 66. Banked tiles count as left over, and are marked in that chart. Round 5 banks nothing, and nor does a single night.
 - **The table.** It has each round's points, the total, and the ponds won, where a shared win counts. It goes by total, and then by ponds won. Lilies that are still level share a rank, and are listed from left to right. The current round counts only from its full time.
 - **The challenger.** From round 2, this is the first rival listed in the table. It plays the heat that would score it most points on this pond, with this round's halos, if the other four, yours included, played their usual heats. A tie takes the lowest heat.
@@ -106,7 +102,7 @@ What these rules share:
 
 ## The code
 
-It's all in site/src.
+It's all in site/src. The scripts in test/ try what a page test's browser hasn't got, such as a scroll bar or high contrast.
 
 - rules/ is the simulation, and what the audience may know of it. It has no vars or views. rulebook.stet states "The game" for the claims, and model.tests states it again for the tests, so a change of rule goes in both. Likewise season.stet's claims and season_model.tests both state "The season".
 - commentary/ turns a game into words. It has the only claims outside rules/.

@@ -15,12 +15,20 @@ await withTab(["--enable-smooth-scrolling"], async tab => {
     scrollBy(0, pixels)
   }, pixels)
 
+  // On a busy machine, Play's last move can reach the browser after the press. This makes one do so.
+  async function clickLate(y) {
+    await tab.run(() => addEventListener("pointerdown", () => scrollBy(0, 1), { capture: true, once: true }))
+    await tab.clickAt(barMiddle, y, 100)
+  }
+
   // Each has its name, how often to try it, the way that it goes and the least that it may go.
   const means = [
     ["the up arrow", 12, up, 20, () => tab.clickAt(barMiddle, 7, 100)],
     ["the down arrow", 12, down, 20, () => tab.clickAt(barMiddle, height - 7, 100)],
     ["a flick of the up arrow", 3, up, 20, () => tab.clickAt(barMiddle, 7)],
     ["a flick of the down arrow", 3, down, 20, () => tab.clickAt(barMiddle, height - 7)],
+    ["the up arrow on a busy machine", 3, up, 20, () => clickLate(7)],
+    ["the down arrow on a busy machine", 3, down, 20, () => clickLate(height - 7)],
     ["the track above the thumb", 2, up, 400, () => tab.clickAt(barMiddle, 100)],
     ["the track below the thumb", 2, down, 400, () => tab.clickAt(barMiddle, height - 100)],
 

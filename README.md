@@ -4,7 +4,7 @@ A scrolling mosaic that reports two nights on a pond as a tournament between fiv
 
 Pick a pond, back a lily, set its heat, and scroll. You can also press Play, or drag the time slider. A jacana and a caiman call the game, and the match report shows what every other heat would have scored. Your pick is kept in the address, so a link shows a friend the same night. Or play a season, which crosses all five ponds and ends with a trophy.
 
-The wheel, a finger, the scroll bar and the scrolling keys all take over from Play, and so does anything else that moves the page by a pixel. Play can't notice a smooth scroll that a script starts, such as an extension's, and cancels it. Space presses the Play button if that has the focus. "Scroll into dusk" gives up the focus, so Space then scrolls.
+The wheel, a finger, the scroll bar and the scrolling keys all take over from Play, and so does anything else that moves the page by a pixel. The click that stops Play may move the page two steps on an arrow, or less than a screenful in the scroll bar's track. Play can't notice a smooth scroll that a script starts, such as an extension's, and cancels it. Space presses the Play button if that has the focus. "Scroll into dusk" gives up the focus, so Space then scrolls.
 
 A control takes keys only while its middle is in sight, and not off the window or behind the picture. Otherwise a scrolling key scrolls, Left, Right and Enter do nothing, and the control loses the focus. From 18:00 Tab skips the opening screen too, so scroll back to it to change your pick. A double click's second click may reach the next screen.
 

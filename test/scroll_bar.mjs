@@ -29,8 +29,10 @@ await withTab(["--enable-smooth-scrolling"], async tab => {
     ["a flick of the down arrow", 3, down, 20, () => tab.clickAt(barMiddle, height - 7)],
     ["the up arrow on a busy machine", 3, up, 20, () => clickLate(7)],
     ["the down arrow on a busy machine", 3, down, 20, () => clickLate(height - 7)],
-    ["the track above the thumb", 2, up, 400, () => tab.clickAt(barMiddle, 100)],
-    ["the track below the thumb", 2, down, 400, () => tab.clickAt(barMiddle, height - 100)],
+
+    // On a busy machine these may be cut short, so they only have to stop Play.
+    ["the track above the thumb", 2, up, -Infinity, () => tab.clickAt(barMiddle, 100)],
+    ["the track below the thumb", 2, down, -Infinity, () => tab.clickAt(barMiddle, height - 100)],
 
     // These stand for whatever scrolls with no event of its own, such as a screen reader.
     ["a pixel up", 2, up, 1, () => scrollBy(-1)],

@@ -3,8 +3,7 @@ import browser
 import page
 import ./scrolling
 
-// Chromium's own steps, in pixels and as a share of the window's height.
-const line = 40.0
+// The share of the window's height that Chromium scrolls for Page Down.
 const screenful = 0.875
 
 // How far down a key scrolls the page, or none if it isn't a scrolling key.
@@ -12,8 +11,8 @@ fn scroll_distance(event: KeyEvent) -> F64? {
   page_down = screenful * F64(Window.size().1)
   whole_page = (try page.rect("html")).height
   match event.key {
-    "ArrowDown" => line
-    "ArrowUp" => -line
+    "ArrowDown" => scrolling.arrow_step
+    "ArrowUp" => -scrolling.arrow_step
     "PageDown" => page_down
     "PageUp" => -page_down
     " " => if event.shift { -page_down } else { page_down }

@@ -17,6 +17,9 @@ const top_position = -1.0
 // Play gives way when the page is further than this many pixels from where it put it.
 const interference = 0.5
 
+// How many pixels Chromium scrolls for an arrow, on the keyboard or on the scroll bar.
+pub const arrow_step = 40.0
+
 var position = top_position
 var mark: Mark? = none
 var wants_less_motion = false
@@ -203,7 +206,21 @@ task give_way {
   run while @is_playing
 
   // The page covers the window, so only a press on the scroll bar lands on the root.
-  window.on_pointerdown(event => if event.target?.as<HTMLHtmlElement>() is not none { pause() })
+  window.on_pointerdown(event => {
+    if event.target?.as<HTMLHtmlElement>() is none { return }
+    pause()
+    if event.button == 0 { step_for_arrow(event.client_y) }
+  })
+
   await Window.wait_for(["wheel", "touchmove"])
   @is_playing = false
+}
+
+// Play's last move may still be on its way, and would cancel an arrow's smooth scroll. So the page
+// takes that step itself. An arrow is a little taller than the scroll bar is wide.
+fn step_for_arrow(pressed_at: F64) {
+  (width, height) = Window.size()
+  arrow_height = 1.2 * (F64(width) - (measure() else return).window_width)
+  if pressed_at < arrow_height { window.scroll_by(0.0, -arrow_step) }
+  if pressed_at > F64(height) - arrow_height { window.scroll_by(0.0, arrow_step) }
 }

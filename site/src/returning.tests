@@ -153,3 +153,42 @@ test "if the moment couldn't be kept, coming back shows the opening screen and n
   wait(1s)
   expect words(tab, ".clock") == "17:00" and scrolled(tab) == 0.0
 }
+
+test "once the tab's storage has been cleared, a reload shows the opening screen" {
+  set_time_limit(120s)
+  tab = open_at(1280, 800)
+  skip_to(tab, :dawn)
+  for key in tab.stored_keys(:tab) { tab.store(:tab, key, none) }
+  tab.reload()
+  wait(1s)
+  expect words(tab, ".clock") == "17:00" and scrolled(tab) == 0.0 and tab.address() == the_game
+}
+
+// A tab may be left open while the site is updated, so this is the form that notes have to keep.
+test "a note that an earlier version of the page left still brings someone back" {
+  set_time_limit(120s)
+  tab = open_at(1280, 800)
+  skip_to(tab, :supper)
+  note = `{"track":{"window_width":390,"window_height":844,"scrolled":7288,"start":177.5,`
+    + `"first_beat":490.75,"later_beat":599.47},"position":12.15}`
+  for key in tab.stored_keys(:tab) { tab.store(:tab, key, note) }
+  tab.reload()
+  wait(1s)
+  expect words(tab, ".clock") == "06:00"
+}
+
+test "a link to the match report opens there, and the button that goes there leaves the address" {
+  set_time_limit(120s)
+  linked = open_blank_tab()
+  linked.resize(1280, 800)
+  linked.visit("{the_game}#report")
+  wait(1s)
+  expect words(linked, ".clock, .verdict") == "20:30 | Real Victoria win!"
+  expect is_in_view(linked, ".verdict", 800)
+
+  tab = open_at(1280, 800)
+  skip_to(tab, :full_time)
+  tab.click("Read the match report")
+  wait(1s)
+  expect is_in_view(tab, ".verdict", 800) and tab.address() == the_game
+}

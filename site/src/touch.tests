@@ -62,6 +62,16 @@ test "a swipe down from the end of the time slider only scrolls back, and a tap 
   expect words(tab, ".latest h3 span") == "Full time" and tab.value("Time") == "21"
 }
 
+test "a short touch that goes as far up as sideways is a swipe, and a shorter one is a tap" {
+  set_time_limit(120s)
+  tab = open_phone(the_game)
+  show_heat_slider(tab)
+  touch(tab, "Heat", 30.0, across: 9.0, down: -9.0)
+  expect tab.value("Heat") == "5" and tab.address() == the_game
+  touch(tab, "Heat", 30.0, down: -5.0)
+  expect tab.value("Heat") == "1" and words(tab, "output") == "1"
+}
+
 test "the heat slider takes keys again after a swipe from it has run on into the night" {
   set_time_limit(120s)
   tab = open_phone(the_game)

@@ -18,6 +18,19 @@ test "the first evening's figures" {
   expect said(5, :rush).starts_with("28 beetles at once") and said(5, :rush).ends_with("makes 10.")
 }
 
+test "the scent is called stronger as the heat goes up" {
+  for (heat, scent) in [
+    (0, "they're stone cold! They won't burn a single tile!"),
+    (1, "that's a whisper of pineapple, at 1 tile a wave."),
+    (3, "that's a whisper of pineapple, at 3 tiles a wave."),
+    (4, "smell that pineapple! That's 4 tiles a wave!"),
+    (7, "smell that pineapple! That's 7 tiles a wave!"),
+    (8, "my eyes are watering! That's 8 tiles a wave!"),
+  ] {
+    expect said(heat, :opening).starts_with("Real Victoria unfurl, and {scent} / ")
+  }
+}
+
 test "in a season, the first evening gives the player's halo and introduces the challenger" {
   played = Game(Season(:inter, [0]).pick(0))
   expect call_at(played, :afternoon).caiman.ends_with("plus what it just banked. Yours has 66.")

@@ -66,6 +66,20 @@ test "a round's report has the table and the banks, and a change of heat replace
   ]
 }
 
+test "a round's report names its round, and the last one says that nothing is banked" {
+  set_time_limit(120s)
+  tab = open_tab("/?lily=real&season=8")
+  skip_to(tab, :full_time)
+  expect words(tab, ".verdict") == "Beaten by Inter on Mirror Lagoon"
+  expect words(tab, ".report h3") == "The table after round 1 | Tiles banked in the roots"
+  expect not tab.is_visible("Nothing is banked after the last round.")
+
+  tab.visit("/?lily=real&season=5-8-2-9-4")
+  skip_to(tab, :full_time)
+  expect words(tab, ".report h3") == "The final table"
+  expect tab.is_visible("Nothing is banked after the last round.")
+}
+
 test "the next round starts at the same heat, and counts only while it's at full time" {
   set_time_limit(120s)
   tab = open_tab("/?lily=real&season=5")

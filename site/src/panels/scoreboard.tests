@@ -53,6 +53,20 @@ test "in the lock-in, the player's row is placed by the count at 20:00" with tes
     == ["? | Dynamo | 10 | 40 | 8 + ? | ? | 0", "? | Real | 8 | 32 | 13 | 2.1 short | 0"]
 }
 
+test "the caption says whether the standings go by beetles or by points" with test_tabs {
+  set_time_limit(120s)
+  tab = open_tab("/?pond=mirror&lily=real&heat=5")
+  for moment in [Beat.third_wave, :reopening, :take_off] {
+    skip_to(tab, moment)
+    expect words(tab, ".basis") == "by beetles, for now"
+  }
+
+  for moment in [Beat.near_leg, :far_leg] {
+    skip_to(tab, moment)
+    expect words(tab, ".basis") == "by points"
+  }
+}
+
 // The Ration column as a screen reader says it, for the lilies from left to right.
 fn rations(tab: BrowserTab) -> List<Text> {
   lines = tab.texts(css(".scoreboard tbody tr > *")).chunks(7).map(cells => (cells[1], cells[5]))

@@ -1,6 +1,6 @@
 import test_tabs { css, open_tab, wait }
 import ../rules/beat { Beat }
-import ../viewer { season_rows, skip_to, turn_wheel, words }
+import ../viewer { scrolled, season_rows, skip_to, turn_wheel, words }
 
 with test_tabs
 
@@ -95,6 +95,19 @@ test "a season starts on the first pond at the same heat, and its lily is chosen
   expect tab.address() == "/?lily=inter&season=3"
 }
 
+test "each round opens with its forecast and what's at stake" {
+  set_time_limit(120s)
+  tab = open_tab("/?lily=real&season=8")
+  expect words(tab, ".forecast") == "A mild night and a fair crowd."
+  expect words(tab, ".stakes")
+    == "You keep it all season. Up to 6 tiles left in a halo are banked for the next round."
+
+  tab.visit("/?lily=real&season=5-8-2-9-4")
+  expect words(tab, ".forecast") == "The wind shreds scent and makes flying dear."
+  expect words(tab, ".stakes")
+    == "Inter are your challenger, and have picked their heat for this pond."
+}
+
 test "a later round shows the table, the halos and the challenger, and only its heat can change" {
   set_time_limit(120s)
   tab = open_tab("/?lily=real&season=5-5")
@@ -126,4 +139,15 @@ test "a season's address outranks the pond and the heat, and leaving gives the s
 
   tab.visit("/?lily=real&season=5-8-2-9-4-7")
   expect words(tab, "h1 span") == "Round 5 of 5" and tab.value("Heat") == "4"
+}
+
+test "starting or leaving a season goes back to the top, and gives the title the focus" {
+  set_time_limit(120s)
+  tab = open_tab("/")
+  for (button, title) in [("Play a season", "Round 1 of 5"), ("Leave the season", "Lily League")] {
+    turn_wheel(tab, 10.0)
+    expect scrolled(tab) == 10.0
+    tab.click(button)
+    expect scrolled(tab) == 0.0 and tab.is_focused(css("#title")) and words(tab, "h1 span") == title
+  }
 }

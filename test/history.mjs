@@ -34,6 +34,14 @@ await withTab([], async tab => {
     assert.equal(await tab.text(".clock"), clock)
   }
 
+  // The page stays open, but Play still stops for someone who comes back.
+  await tab.click(".transport button")
+  assert.equal(await tab.text(".transport button"), "Pause")
+  await tab.run(() => history.back())
+  await tab.until(() => location.hash === "")
+  await tab.settle()
+  assert.deepEqual([await tab.text(".transport button"), await tab.text(".clock")], ["Play", "06:00"])
+
   // A link to the address that's already open.
   await tab.visit("/?lily=real")
   await tab.skipTo(dawn)

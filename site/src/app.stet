@@ -10,7 +10,9 @@ import ./panels/team_sheet { TeamSheet }
 import ./panels/transport { Transport }
 import ./rules/ledger { ledger_at }
 import ./scene/stage { Stage }
-import ./scrolling
+import ./scrolling/clock
+import ./scrolling/returning  // Its tasks start with the page.
+import ./scrolling/track { track_screens }
 
 // The mosaic is far smaller as code than as markup, so the browser draws it.
 const config = site.Config { base: "./", render: :in_browser }
@@ -20,23 +22,23 @@ view Page() {
     <div class="stage">
       <div class="screen">
         <Transport/>
-        <Stage game={league.played} now={scrolling.now}/>
-        <Account ledger={ledger_at(league.played, scrolling.reported)}/>
+        <Stage game={league.played} now={clock.now}/>
+        <Account ledger={ledger_at(league.played, clock.reported)}/>
       </div>
     </div>
     <div class="story">
       <TeamSheet/>
-      <div id="track" style.height="{100 * scrolling.track_screens}svh">
+      <div id="track" style.height="{100 * track_screens}svh">
         <section id="booth" aria-label="Live coverage">
-          <Scoreboard game={league.played} beat={scrolling.reported}/>
-          <Feed game={league.played} latest={scrolling.reported}/>
-          if scrolling.reported == :full_time {
+          <Scoreboard game={league.played} beat={clock.reported}/>
+          <Feed game={league.played} latest={clock.reported}/>
+          if clock.reported == :full_time {
             <button on.click={Window.scroll_to("report")}>"Read the match report"</button>
           }
         </section>
       </div>
       <section id="report" class="chapter-page" aria-label="Match report">
-        if scrolling.reported == :full_time { <Report game={league.played}/> }
+        if clock.reported == :full_time { <Report game={league.played}/> }
       </section>
     </div>
   </main>

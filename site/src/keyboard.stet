@@ -1,21 +1,23 @@
 // Sees that a key that's meant to scroll does so, wherever the focus was left.
 import browser
 import page
-import ./scrolling
+import ./scrolling/track { arrow_step }
 
 // The share of the window's height that Chromium scrolls for Page Down.
 const screenful = 0.875
 
-// How far down a key scrolls the page, or none if it isn't a scrolling key.
-fn scroll_distance(event: KeyEvent) -> F64? {
+// How far down a key scrolls the page, or none if it isn't a scrolling key. Space isn't one on
+// Play's button, which it presses.
+pub fn scroll_distance(key: Str, has_shift: Bool) -> F64? {
   page_down = screenful * F64(Window.size().1)
   whole_page = (try page.rect("html")).height
-  match event.key {
-    "ArrowDown" => scrolling.arrow_step
-    "ArrowUp" => -scrolling.arrow_step
+  match key {
+    "ArrowDown" => arrow_step
+    "ArrowUp" => -arrow_step
     "PageDown" => page_down
     "PageUp" => -page_down
-    " " => if event.shift { -page_down } else { page_down }
+    " " if focused()?.matches(".play") == true => none
+    " " => if has_shift { -page_down } else { page_down }
     "End" => whole_page
     "Home" => -whole_page
     else => none
@@ -37,8 +39,7 @@ fn focused() -> HTMLElement? { document.active_element?.as<HTMLElement>() }
 pub fn drop_focus() { (focused() else return).blur() }
 
 pub fn hear(event: KeyEvent) {
-  distance = scroll_distance(event)
-  if distance is not none { scrolling.pause() }
+  distance = scroll_distance(event.key, event.shift)
   if distance is none and event.key is not "ArrowLeft" | "ArrowRight" | "Enter" { return }
 
   control = focused() else return

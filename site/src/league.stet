@@ -5,6 +5,7 @@ import ./rules/game { Game, Pick }
 import ./rules/lily { Heat }
 import ./rules/pond { Pond, Team }
 import ./rules/season { Season }
+import ./scrolling/play
 import ./visit
 
 live backed = Team.from_name(visit.query("lily") else "") else :real
@@ -37,6 +38,12 @@ pub fn choose(chosen: Pick) {
   } else {
     visit.set_query("?pond={chosen.pond.name}&lily={chosen.team.name}&heat={chosen.heat}")
   }
+}
+
+// This comes before a move to another night, so that its result doesn't show.
+pub fn start_over() {
+  play.pause_at(:afternoon)
+  Window.focus("title")
 }
 
 pub fn start_season() { show_season(@backed, [@pick.heat]) }

@@ -7,16 +7,16 @@ import ../rules/gold { max_roots, usual_halo }
 import ../rules/pond { Pond, Team }
 import ../rules/season_table { Entry }
 import ../scene/trophy { Trophy }
-import ../scrolling
+import ../scrolling/clock
 import ./season_board { SeasonBoard }
 
 fn start_over(pick: Pick) {
-  scrolling.start_over()
+  league.start_over()
   league.choose(pick)
 }
 
 pub view Report(game: Game) {
-  live champions = league.season?.crowned_at(game, scrolling.reported) else []
+  live champions = league.season?.crowned_at(game, clock.reported) else []
 
   <div class="report" style.--tint={game.pick.team.color}>
     if not @champions.is_empty() {
@@ -29,7 +29,7 @@ pub view Report(game: Game) {
       <p class="summary">{verdict.summary(game)}</p>
     </header>
     if league.season is some(season) {
-      <SeasonSoFar game={game} entries={season.table_at(game, scrolling.reported)}/>
+      <SeasonSoFar game={game} entries={season.table_at(game, clock.reported)}/>
     } else {
       <OtherHeats game={game}/>
     }
@@ -59,7 +59,7 @@ view SeasonSoFar(game: Game, entries: List<Entry>) {
     <button
       class="primary"
       on.click={
-        scrolling.start_over()
+        league.start_over()
         league.start_next_round()
       }
     >
@@ -69,7 +69,7 @@ view SeasonSoFar(game: Game, entries: List<Entry>) {
     <button
       class="primary"
       on.click={
-        scrolling.start_over()
+        league.start_over()
         league.start_season()
       }
     >

@@ -8,14 +8,15 @@ import ../rules/game { Pick }
 import ../rules/gold { max_roots }
 import ../rules/lily { max_heat }
 import ../rules/pond { Pond, Team }
-import ../scrolling
+import ../scrolling/clock
+import ../scrolling/play
 import ./season_board { SeasonBoard }
 import ./slider { Slider }
 
 // By sunset it has scrolled out of sight. If it could still have the focus, a key would change the
 // pick unseen, or scroll the night away to show it.
 pub view TeamSheet() {
-  <section class="chapter-page sheet" inert={scrolling.reported != :afternoon}>
+  <section class="chapter-page sheet" inert={clock.reported != :afternoon}>
     <Heading pick={league.pick}/>
     if league.season is some(season) {
       <SeasonBoard entries={season.table_at(league.played, :afternoon)} backed={league.pick.team}/>
@@ -32,11 +33,11 @@ pub view TeamSheet() {
 // If the button kept the focus, Space would press it again where it should take over from Play.
 fn scroll_into_dusk() {
   keyboard.drop_focus()
-  scrolling.start_playing()
+  play.start()
 }
 
 fn switch_play() {
-  scrolling.start_over()
+  league.start_over()
   if league.pick.is_in_season { league.leave_season() } else { league.start_season() }
 }
 

@@ -1,21 +1,17 @@
 import icons { Icon }
 import ../league
 import ../rules/beat { Beat, clock_text }
-import ../scrolling
+import ../scrolling/clock
+import ../scrolling/play
 import ./slider { Slider }
 
 // The clock, and two other ways to scroll.
 pub view Transport() {
-  live minutes = scrolling.now.minutes().to_int_clamped()
+  live minutes = clock.now.minutes().to_int_clamped()
 
   <div class="transport">
-    <button
-      class="small"
-      on.click={if scrolling.is_playing { scrolling.pause() } else { scrolling.start_playing() }}
-      // Here Space presses the button, and mustn't also count as scrolling.
-      on.keydown={if event.key == " " { event.stop_propagation() }}
-    >
-      if scrolling.is_playing {
+    <button class="small play" on.click={play.toggle()}>
+      if play.is_playing {
         <Icon name={icons.pause}/>"Pause"
       } else {
         <Icon name={icons.play}/>"Play"
@@ -23,14 +19,14 @@ pub view Transport() {
     </button>
     <p>
       <b class="clock">{clock_text(@minutes)}</b>
-      <span class="chapter">{chapter(scrolling.reported)}</span>
+      <span class="chapter">{chapter(clock.reported)}</span>
     </p>
     <Slider
       aria-label="Time"
-      aria-valuetext="{chapter(scrolling.reported)}, {clock_text(scrolling.reported.minutes())}"
+      aria-valuetext="{chapter(clock.reported)}, {clock_text(clock.reported.minutes())}"
       max={Beat.all.size - 1}
-      setting={Int(scrolling.reported)}
-      on.set={scrolling.go_to(Beat.all[value])}
+      setting={Int(clock.reported)}
+      on.set={play.pause_at(Beat.all[value])}
     />
     <span class="venue">{league.pick.pond.title}</span>
   </div>

@@ -1,6 +1,6 @@
 import random { Rng }
 import test_tabs { BrowserTab, css, open_blank_tab, wait }
-import ./viewer {
+import ../viewer {
   any_beat, any_length, is_in_view, moment_shown, scrolled, skip_to, turn_wheel, words,
 }
 

@@ -1,6 +1,6 @@
 import random
 import test_tabs { BrowserTab, becomes_true, css, open_tab, wait }
-import ./viewer { any_beat, any_length, is_in_view, moment_shown, skip_to, turn_wheel, words }
+import ../viewer { any_beat, any_length, is_in_view, moment_shown, skip_to, turn_wheel, words }
 
 with test_tabs
 

@@ -4,7 +4,7 @@ import ./commentary/script { call_at }
 import ./rules/beat { Beat }
 import ./rules/game { Game }
 import ./rules/picks { every_pick }
-import ./viewer { address_of, skip_to, words }
+import ./viewer { address_of, resize, skip_to, words }
 
 with test_tabs
 
@@ -30,9 +30,7 @@ fn window_sizes(seed: Int, drawn: Int) -> List<(Int, Int)> {
   sizes.flat_map(size => [size, (size.1, size.0)])
 }
 
-fn resize(tab: BrowserTab, width: Int, height: Int) -> BoundingBox {
-  tab.resize(width, height)
-  wait(100ms)
+fn window(width: Int, height: Int) -> BoundingBox {
   BoundingBox { x: 0.0, y: 0.0, width: F64(width), height: F64(height) }
 }
 
@@ -64,9 +62,9 @@ test "at any size, the standings and the longest call of each beat are shown in 
     tab.visit(address_of(pick))
     skip_to(tab, moment)
     for (width, height) in window_sizes(Int(moment), 2) {
-      window = resize(tab, width, height)
+      resize(tab, width, height)
       (booth, feed) = (tab.bounding_box(css("#booth")), tab.bounding_box(css(".feed")))
-      expect holds(window, booth) and holds(booth, feed)
+      expect holds(window(width, height), booth) and holds(booth, feed)
       expect holds(booth, tab.bounding_box(css(".scoreboard table")))
       expect holds(feed, tab.bounding_box(css(".latest")))
       expect_standings_fit(tab)
@@ -82,7 +80,7 @@ test "all seven columns of the widest standings fit, at every beat" {
 
   // The last is where the larger type has least room.
   for (width, height) in [(320, 550), (550, 320), (1296, 800)] {
-    _ = resize(tab, width, height)
+    resize(tab, width, height)
     for moment in Beat.all[1..] {
       skip_to(tab, moment)
       expect_standings_fit(tab)
@@ -103,7 +101,7 @@ test "in the last flight, the plates leave the upper half of each pink flower in
   tab.set_frame_rate(10)
   tab.set_reduced_motion(true)
   for (width, height) in [(320, 550), (390, 800), (550, 320), (1280, 800)] {
-    window = resize(tab, width, height)
+    resize(tab, width, height)
     for moment in [Beat.near_leg, :middle_leg, :full_time, :far_leg] {
       skip_to(tab, moment)
       plates = tab.bounding_boxes(css(":is(.name-plate, .caption, .losses) rect"))
@@ -124,17 +122,17 @@ test "in the last flight, the plates leave the upper half of each pink flower in
     }
 
     expect_standings_fit(tab)
-    expect holds(window, tab.bounding_box(css(".scoreboard table")))
-    expect holds(window, tab.bounding_box(css(".latest")))
+    expect holds(window(width, height), tab.bounding_box(css(".scoreboard table")))
+    expect holds(window(width, height), tab.bounding_box(css(".latest")))
   }
 }
 
 test "a small phone on its side still has a time slider" {
   set_time_limit(120s)
   tab = open_tab("/")
-  _ = resize(tab, 667, 375)
+  resize(tab, 667, 375)
   expect tab.bounding_box("Time").width >= 44.0
-  _ = resize(tab, 568, 320)
+  resize(tab, 568, 320)
   expect tab.bounding_box("Time").width >= 44.0 and not tab.overflows_horizontally(css("html"))
 }
 
@@ -145,9 +143,9 @@ test "at any size, nothing runs off the side, and each control is wide enough fo
   for moment in [Beat.afternoon, :small_hours, :full_time] {
     skip_to(tab, moment)
     for (width, height) in window_sizes(Int(moment), 6) {
-      window = resize(tab, width, height)
+      resize(tab, width, height)
       expect not tab.overflows_horizontally(css("html, .transport, .story, .scoreboard div"))
-      expect holds(window, tab.bounding_box(css(".screen")))
+      expect holds(window(width, height), tab.bounding_box(css(".screen")))
 
       // The report's columns are tall instead.
       for control in tab.bounding_boxes(css("input, button:not(.option)")) {
@@ -162,9 +160,9 @@ test "at any size, a season's opening screen and report fit, and the trophy is s
   tab = open_tab(each("/?lily=sporting&season=4-8-5-6", "/?lily=padfield&season=4-8-5-6-5"))
   tab.set_frame_rate(10)
   for (width, height) in window_sizes(1, 2) {
-    window = resize(tab, width, height)
+    resize(tab, width, height)
     skip_to(tab, :afternoon)
-    expect holds(window, tab.bounding_box("Leave the season"))
+    expect holds(window(width, height), tab.bounding_box("Leave the season"))
     skip_to(tab, :full_time)
     tab.click("Read the match report")
     wait(100ms)
@@ -172,6 +170,8 @@ test "at any size, a season's opening screen and report fit, and the trophy is s
       expect not tab.overflows_horizontally(css(part))
     }
 
-    for box in tab.bounding_boxes(css(".report > :first-child")) { expect holds(window, box) }
+    for box in tab.bounding_boxes(css(".report > :first-child")) {
+      expect holds(window(width, height), box)
+    }
   }
 }

@@ -1,7 +1,7 @@
 import random
 import test_tabs { BrowserTab, css, open_tab, wait }
 import ./rules/beat { Beat }
-import ./viewer { scrolled, skip_to, turn_wheel, words }
+import ./viewer { scrolled, skip_to, the_game, turn_wheel, words }
 
 with test_tabs
 
@@ -157,7 +157,7 @@ fn expect_scrolling_on(tab: BrowserTab, address: Str) {
 
 test "before 18:00, Down and End scroll on from a heat slider that's out of sight" {
   set_time_limit(120s)
-  tab = open_tab("/?pond=mirror&lily=real&heat=5")
+  tab = open_tab(the_game)
   box = tab.bounding_box("Heat")
   tab.point_at("Heat", box.width * 0.7, box.height / 2.0)
   tab.pointer_down()
@@ -170,10 +170,10 @@ test "before 18:00, Down and End scroll on from a heat slider that's out of sigh
 
 test "before 18:00, Down and End scroll on from a lily that's out of sight" {
   set_time_limit(120s)
-  tab = open_tab("/?pond=mirror&lily=real&heat=5")
+  tab = open_tab(the_game)
   tab.click("Real Victoria")
   scroll_past(tab, each("Real Victoria", "Heat"))
-  expect_scrolling_on(tab, "/?pond=mirror&lily=real&heat=5")
+  expect_scrolling_on(tab, the_game)
 }
 
 const acting_keys: List<Text> = scrolling_keys + ["left", "right", "enter"]

@@ -1,7 +1,7 @@
 import test_tabs { BoundingBox, BrowserTab, browser_only, css, open_tab }
 import ./rules/game { Pick }
 import ./rules/pond { Pond, Team }
-import ./viewer { turn_wheel, words }
+import ./viewer { address_of, turn_wheel, words }
 
 with test_tabs
 
@@ -22,7 +22,7 @@ const full_time = 12_200
 fn expect_round_trip(tab: BrowserTab, pick: Pick) {
   tab.click(pick.team.title)
   tab.type("Heat", "{pick.heat}")
-  expect tab.address() == "/?pond={pick.pond.name}&lily={pick.team.name}&heat={pick.heat}"
+  expect tab.address() == address_of(pick)
 
   scroll_there_and_back(tab, 900 + 88 * (5 * Int(pick.pond) + Int(pick.team)) + 8 * pick.heat, 300)
 }
@@ -42,16 +42,11 @@ fn scroll_there_and_back(tab: BrowserTab, first: Int, tile_count: Int) {
   }
 }
 
-fn open_pond(venue: Pond) -> BrowserTab {
-  tab = open_tab("/?pond={venue.name}")
-  tab.set_frame_rate(10)
-  tab
-}
-
 test "scrolling back returns every tile and every word, for each lily on each pond" {
   set_time_limit(300s)
   venue = Pond.all[each(0..Pond.all.size)]
-  tab = open_pond(venue)
+  tab = open_tab("/?pond={venue.name}")
+  tab.set_frame_rate(10)
   for team in Team.all {
     // Each heat comes up at least twice.
     expect_round_trip(tab, Pick { pond: venue, team, heat: (5 * Int(venue) + Int(team)) * 4 % 11 })
@@ -77,6 +72,7 @@ test "scrolling back returns every tile and every word, in all 275 games" {
   browser_only()
   set_time_limit(10m)
   (venue, team) = (Pond.all[each(0..Pond.all.size)], Team.all[each(0..Team.all.size)])
-  tab = open_pond(venue)
+  tab = open_tab("/?pond={venue.name}")
+  tab.set_frame_rate(10)
   for heat in 0..=10 { expect_round_trip(tab, Pick { pond: venue, team, heat }) }
 }

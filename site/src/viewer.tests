@@ -1,9 +1,14 @@
 // Steps that the page tests share.
 import random { Rng }
-import test_tabs { BrowserTab, css, wait }
+import test_tabs { BrowserTab, css, open_blank_tab, wait }
 import ./rules/beat { Beat }
 import ./rules/game { Pick }
 import ./rules/season_model { every_fixture }
+
+pub const the_game = "/?pond=mirror&lily=real&heat=5"
+
+// Each case takes a second or two in Chromium, so random tests draw their own, and share one tab.
+pub const drawn_cases = 12
 
 pub fn address_of(pick: Pick) -> Text {
   if not pick.is_in_season {
@@ -12,6 +17,20 @@ pub fn address_of(pick: Pick) -> Text {
 
   earlier = every_fixture().get(Pick { ..pick, heat: 0 }) else panic("no season has this round")
   "/?lily={pick.team.name}&season={earlier.map(heat => "{heat}-").join("")}{pick.heat}"
+}
+
+// The window has its size, and any touch screen, before the page loads.
+pub fn open_at(width: Int, height: Int, address: Str = the_game, has_touch: Bool = false) -> BrowserTab {
+  tab = open_blank_tab()
+  if has_touch { tab.add_touch_screen() }
+  tab.resize(width, height)
+  tab.visit(address)
+  tab
+}
+
+pub fn resize(tab: BrowserTab, width: Int, height: Int) {
+  tab.resize(width, height)
+  wait(100ms)
 }
 
 pub fn skip_to(tab: BrowserTab, moment: Beat) {

@@ -1,7 +1,7 @@
 import test_tabs { BrowserTab, css, open_tab }
 import ../rules/clues { Clue }
 import ../rules/picks { every_pick }
-import ../viewer { skip_to, words }
+import ../viewer { skip_to, the_game, words }
 
 fn rows(tab: BrowserTab) -> List<Text> {
   cells = tab.texts(css(".scoreboard tbody tr > *"))
@@ -55,7 +55,7 @@ test "in the lock-in, the player's row is placed by the count at 20:00" with tes
 
 test "the caption says whether the standings go by beetles or by points" with test_tabs {
   set_time_limit(120s)
-  tab = open_tab("/?pond=mirror&lily=real&heat=5")
+  tab = open_tab(the_game)
   for moment in [Beat.third_wave, :reopening, :take_off] {
     skip_to(tab, moment)
     expect words(tab, ".basis") == "by beetles, for now"

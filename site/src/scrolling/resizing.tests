@@ -1,19 +1,11 @@
 import random
 import test_tabs { BrowserTab, becomes_true, css, open_tab, wait }
-import ../viewer { any_beat, any_length, is_in_view, moment_shown, skip_to, turn_wheel, words }
+import ../viewer {
+  any_beat, any_length, drawn_cases, is_in_view, moment_shown, open_at, resize, skip_to, turn_wheel,
+  words,
+}
 
 with test_tabs
-
-fn resize(tab: BrowserTab, width: Int, height: Int) {
-  tab.resize(width, height)
-  wait(100ms)
-}
-
-fn open_at(width: Int, height: Int) -> BrowserTab {
-  tab = open_tab("/")
-  resize(tab, width, height)
-  tab
-}
 
 test "turning a phone in the lock-in doesn't give away the result" {
   set_time_limit(120s)
@@ -84,9 +76,6 @@ test "Play keeps going when the phone is turned" {
   expect becomes_true(6s, () => words(tab, ".latest h3 span") != call)
   expect words(tab, ".latest h3 span") == "Rustling! We have rustling!" and tab.is_visible("Pause")
 }
-
-// Each case takes a second or two in Chromium, so these tests draw their own, and share one tab.
-const drawn_cases = 10
 
 test "no change of size moves the night, even for a frame" {
   set_time_limit(180s)

@@ -1,22 +1,14 @@
 import random { Rng }
 import test_tabs { BrowserTab, css, open_blank_tab, wait }
 import ../viewer {
-  any_beat, any_length, is_in_view, moment_shown, scrolled, skip_to, turn_wheel, words,
+  any_beat, any_length, is_in_view, moment_shown, open_at, scrolled, skip_to, the_game, turn_wheel,
+  words,
 }
 
 with test_tabs
 
-const the_game = "/?pond=mirror&lily=real&heat=5"
-
 // After this many other pages, the browser no longer keeps one in memory.
 const other_pages = 8
-
-fn open_at(width: Int, height: Int) -> BrowserTab {
-  tab = open_blank_tab()
-  tab.resize(width, height)
-  tab.visit(the_game)
-  tab
-}
 
 fn leave_and_come_back(tab: BrowserTab, width: Int, height: Int) {
   for page in 0..other_pages { tab.visit("/?other={page}") }
@@ -179,9 +171,7 @@ test "a note that an earlier version of the page left still brings someone back"
 
 test "a link to the match report opens there, and the button that goes there leaves the address" {
   set_time_limit(120s)
-  linked = open_blank_tab()
-  linked.resize(1280, 800)
-  linked.visit("{the_game}#report")
+  linked = open_at(1280, 800, "{the_game}#report")
   wait(1s)
   expect words(linked, ".clock, .verdict") == "20:30 | Real Victoria win!"
   expect is_in_view(linked, ".verdict", 800)

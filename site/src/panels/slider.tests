@@ -1,18 +1,8 @@
 import random { Rng }
-import test_tabs { BrowserTab, css, open_blank_tab, wait }
-import ./viewer { scrolled, skip_to, turn_wheel, words }
+import test_tabs { BrowserTab, css, wait }
+import ../viewer { drawn_cases, open_at, scrolled, skip_to, the_game, turn_wheel, words }
 
 with test_tabs
-
-const the_game = "/?pond=mirror&lily=real&heat=5"
-
-fn open_phone(address: Str) -> BrowserTab {
-  tab = open_blank_tab()
-  tab.add_touch_screen()
-  tab.resize(390, 844)
-  tab.visit(address)
-  tab
-}
 
 fn show_heat_slider(tab: BrowserTab) {
   skip_to(tab, :afternoon)
@@ -31,7 +21,7 @@ fn touch(tab: BrowserTab, slider: Str, x: F64, across: F64 = 0.0, down: F64 = 0.
 test "a swipe up from the heat slider only scrolls, and a drag or a tap sets it" {
   set_time_limit(120s)
   address = each(the_game, "/?lily=real&season=5-8")
-  tab = open_phone(address)
+  tab = open_at(390, 844, address, has_touch: true)
   show_heat_slider(tab)
   (heat, width, top) = (tab.value("Heat"), tab.bounding_box("Heat").width, scrolled(tab))
   always(
@@ -49,7 +39,7 @@ test "a swipe up from the heat slider only scrolls, and a drag or a tap sets it"
 
 test "a swipe down from the end of the time slider only scrolls back, and a tap goes on" {
   set_time_limit(120s)
-  tab = open_phone(the_game)
+  tab = open_at(390, 844, has_touch: true)
   skip_to(tab, :midnight)
   end = tab.bounding_box("Time").width - 2.0
   always(
@@ -64,7 +54,7 @@ test "a swipe down from the end of the time slider only scrolls back, and a tap 
 
 test "a short touch that goes as far up as sideways is a swipe, and a shorter one is a tap" {
   set_time_limit(120s)
-  tab = open_phone(the_game)
+  tab = open_at(390, 844, has_touch: true)
   show_heat_slider(tab)
   touch(tab, "Heat", 30.0, across: 9.0, down: -9.0)
   expect tab.value("Heat") == "5" and tab.address() == the_game
@@ -74,7 +64,7 @@ test "a short touch that goes as far up as sideways is a swipe, and a shorter on
 
 test "the heat slider takes keys again after a swipe from it has run on into the night" {
   set_time_limit(120s)
-  tab = open_phone(the_game)
+  tab = open_at(390, 844, has_touch: true)
   show_heat_slider(tab)
   touch(tab, "Heat", 20.0, down: -690.0)
   expect tab.value("Time") == "1"
@@ -85,7 +75,7 @@ test "the heat slider takes keys again after a swipe from it has run on into the
 
 test "a swipe takes over from Play, even from a slider" {
   set_time_limit(120s)
-  tab = open_phone(the_game)
+  tab = open_at(390, 844, has_touch: true)
   tab.set_frame_rate(10)
   for start in ["Time", css(".feed")] {
     skip_to(tab, :midnight)
@@ -96,9 +86,6 @@ test "a swipe takes over from Play, even from a slider" {
     expect words(tab, ".transport button") == "Play"
   }
 }
-
-// Each case takes a second or two in Chromium, so these tests draw their own, and share one tab.
-const drawn_cases = 12
 
 fn any_x(edit rng: Rng, width: F64) -> F64 { (2.0 + rng.float() * (width - 4.0)).floor() }
 
@@ -116,7 +103,7 @@ fn sliders(tab: BrowserTab) -> List<Text> {
 
 test "a touch that sets off up or down moves no slider, wherever it starts or goes next" {
   set_time_limit(180s)
-  tab = open_phone(the_game)
+  tab = open_at(390, 844, has_touch: true)
   var rng = random.new(1)
   for slider in sliders(tab) {
     for _ in 0..drawn_cases {
@@ -147,7 +134,7 @@ test "a touch that sets off up or down moves no slider, wherever it starts or go
 
 test "a tap or a sideways drag sets each slider just as the mouse does, after a swipe too" {
   set_time_limit(180s)
-  tab = open_phone(the_game)
+  tab = open_at(390, 844, has_touch: true)
   var rng = random.new(2)
   for slider in sliders(tab) {
     for _ in 0..drawn_cases {

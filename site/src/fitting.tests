@@ -10,6 +10,22 @@ with test_tabs
 
 fn bottom(box: BoundingBox) -> F64 { box.y + box.height }
 
+test "the page fits a small phone, a phone on its side and a laptop" {
+  set_time_limit(120s)
+  tab = open_tab("/?lily=sporting")
+  for (width, height) in [(360, 640), (844, 390), (1280, 640)] {
+    tab.resize(width, height)
+    skip_to(tab, :afternoon)
+    skip_to(tab, :siesta)
+    expect not tab.overflows_horizontally(css("html"))
+    expect tab.bounding_box(css(".scoreboard table")).width <= tab.bounding_box(css("#booth")).width
+    for part in [".mosaic", ".account", ".scoreboard table", ".latest"] {
+      box = tab.bounding_box(css(part))
+      expect box.y >= 0.0 and box.y + box.height <= F64(height) and box.x + box.width <= F64(width)
+    }
+  }
+}
+
 test "the winner is called in full on a short phone, and in a square window" {
   set_time_limit(120s)
   (width, height) = each((375, 553), (800, 800))

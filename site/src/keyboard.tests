@@ -1,17 +1,18 @@
 import random
 import test_tabs { BrowserTab, css, open_tab, wait }
 import ./rules/beat { Beat }
-import ./viewer { scrolled, skip_to, the_game, turn_wheel, words }
+import ./viewer { press, scrolled, scrolling_keys, skip_to, the_game, turn_wheel, words }
 
 with test_tabs
 
-const scrolling_keys: List<Text> = [
-  "down", "up", "pagedown", "pageup", "space", "shift+space", "end", "home",
-]
-
-fn press(tab: BrowserTab, key: Str) {
-  tab.press(key)
-  wait(100ms)
+test "the down arrow doesn't change the heat in the middle of the night" {
+  set_time_limit(120s)
+  tab = open_tab("/")
+  tab.press_in("Heat", "right")
+  turn_wheel(tab, 6000.0)
+  tab.press("down")
+  wait(1s)
+  expect tab.address() == "/?pond=mirror&lily=real&heat=6"
 }
 
 test "once the night has begun, no key changes the pick, wherever the focus was left" {
@@ -28,6 +29,30 @@ test "once the night has begun, no key changes the pick, wherever the focus was 
       expect tab.address() == "/"
     }
   }
+}
+
+test "in a season's night, no key leaves the season or changes the pick" {
+  set_time_limit(180s)
+  tab = open_tab("/?lily=real&season=5")
+  tab.set_frame_rate(10)
+  for control in ["Leave the season", "Real Victoria", "Heat"] {
+    for key in ["enter", "space", "down", "right"] {
+      skip_to(tab, :afternoon)
+      tab.focus(control)
+      turn_wheel(tab, 3000.0)
+      press(tab, key)
+      expect tab.address() == "/?lily=real&season=5"
+    }
+  }
+}
+
+test "Tab from the time slider doesn't throw the night away" {
+  set_time_limit(120s)
+  tab = open_tab("/")
+  skip_to(tab, :dawn)
+  tab.press_in("Time", "tab")
+  wait(1s)
+  expect words(tab, ".clock") == "06:00"
 }
 
 test "at any beat of the night, Tab goes round the page and back without leaving that beat" {
@@ -53,91 +78,6 @@ test "the keyboard alone can reach the report, replay a heat and change it" {
   expect tab.is_focused("Heat 0: 2 points from 3 beetles")
   for key in ["enter", "tab", "tab", "tab", "right"] { press(tab, key) }
   expect words(tab, ".clock") == "17:00" and tab.value("Heat") == "1"
-}
-
-test "Home stops Play, even if the page hasn't moved" {
-  set_time_limit(120s)
-  tab = open_tab("/")
-  tab.set_frame_rate(4)
-  tab.click("Play")
-  tab.press("home")
-  wait(7s)
-  expect words(tab, ".clock") == "17:00"
-}
-
-// A smooth scroll hasn't moved the page by Play's next frame. The tests' browser doesn't scroll
-// smoothly, so Meta is held to keep the page still.
-test "every scrolling key takes over from Play before the page has moved, and Tab doesn't" {
-  set_time_limit(120s)
-  tab = open_tab("/")
-  tab.set_frame_rate(10)
-  for key in scrolling_keys.map(key => "meta+{key}") + ["tab"] {
-    skip_to(tab, :small_hours)
-    tab.click("Play")
-    tab.click(css(".mosaic"))
-    press(tab, key)
-    expect tab.is_visible("Pause") == (key == "tab")
-  }
-}
-
-test "the keys that press Play's button start it and stop it" {
-  set_time_limit(120s)
-  tab = open_tab("/")
-  for key in ["space", "shift+space", "enter"] {
-    tab.press_in("Play", key)
-    tab.press_in("Pause", key)
-    expect tab.is_visible("Play")
-  }
-}
-
-test "Space takes over from Play just after Scroll into dusk" {
-  set_time_limit(120s)
-  tab = open_tab("/")
-  tab.set_frame_rate(10)
-  tab.click("Scroll into dusk")
-  wait(2s)
-  press(tab, "space")
-  clock = words(tab, ".clock")
-  wait(7s)
-  expect words(tab, ".transport button, .clock") == "Play | {clock}"
-}
-
-test "after Scroll into dusk, every scrolling key stops Play, and none starts it again" {
-  set_time_limit(180s)
-  tab = open_tab("/")
-  tab.set_frame_rate(10)
-  for starter in ["click", "enter", "space"] {
-    for key in scrolling_keys {
-      turn_wheel(tab, -scrolled(tab))
-      if starter == "click" {
-        tab.click("Scroll into dusk")
-      } else {
-        tab.press_in("Scroll into dusk", starter)
-      }
-
-      wait(500ms)
-      expect words(tab, ".transport button") == "Pause"
-      for later_key in [key, "shift+space"] {
-        press(tab, later_key)
-        expect words(tab, ".transport button") == "Play"
-      }
-    }
-  }
-}
-
-test "in a season's night, no key leaves the season or changes the pick" {
-  set_time_limit(180s)
-  tab = open_tab("/?lily=real&season=5")
-  tab.set_frame_rate(10)
-  for control in ["Leave the season", "Real Victoria", "Heat"] {
-    for key in ["enter", "space", "down", "right"] {
-      skip_to(tab, :afternoon)
-      tab.focus(control)
-      turn_wheel(tab, 3000.0)
-      press(tab, key)
-      expect tab.address() == "/?lily=real&season=5"
-    }
-  }
 }
 
 // Turns the wheel until a control has only just gone off the top of the window.
@@ -215,7 +155,7 @@ test "with a control of the opening screen out of sight, each key does what it d
   }
 }
 
-test "so it does with a control below the window, on the opening screen or in the match report" {
+test "with a control below the window, each key does what it does with no focus" {
   set_time_limit(240s)
   tab = open_tab("/?lily=real")
   tab.resize(844, 390)

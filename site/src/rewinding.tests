@@ -42,6 +42,23 @@ fn scroll_there_and_back(tab: BrowserTab, first: Int, tile_count: Int) {
   }
 }
 
+test "scrolling backward returns every tile to its place, even in mid-air" {
+  set_time_limit(120s)
+  tab = open_tab("/")
+  var seen = List<List<BoundingBox>>()
+  for _ in 0..14 {
+    seen.push(tab.bounding_boxes(css(".gold")))
+    turn_wheel(tab, 830.0)
+  }
+
+  for step, places in reverse seen {
+    // The first step is only the sunset, which moves no gold.
+    expect places.size == 300 and (places == tab.bounding_boxes(css(".gold"))) == (step == 0)
+    turn_wheel(tab, -830.0)
+    expect places == tab.bounding_boxes(css(".gold"))
+  }
+}
+
 test "scrolling back returns every tile and every word, for each lily on each pond" {
   set_time_limit(300s)
   venue = Pond.all[each(0..Pond.all.size)]

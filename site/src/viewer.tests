@@ -10,6 +10,10 @@ pub const the_game = "/?pond=mirror&lily=real&heat=5"
 // Each case takes a second or two in Chromium, so random tests draw their own, and share one tab.
 pub const drawn_cases = 12
 
+pub const scrolling_keys: List<Text> = [
+  "down", "up", "pagedown", "pageup", "space", "shift+space", "end", "home",
+]
+
 pub fn address_of(pick: Pick) -> Text {
   if not pick.is_in_season {
     return "/?pond={pick.pond.name}&lily={pick.team.name}&heat={pick.heat}"
@@ -20,7 +24,12 @@ pub fn address_of(pick: Pick) -> Text {
 }
 
 // The window has its size, and any touch screen, before the page loads.
-pub fn open_at(width: Int, height: Int, address: Str = the_game, has_touch: Bool = false) -> BrowserTab {
+pub fn open_at(
+  width: Int,
+  height: Int,
+  address: Str = the_game,
+  has_touch: Bool = false,
+) -> BrowserTab {
   tab = open_blank_tab()
   if has_touch { tab.add_touch_screen() }
   tab.resize(width, height)
@@ -40,6 +49,20 @@ pub fn skip_to(tab: BrowserTab, moment: Beat) {
 
 pub fn turn_wheel(tab: BrowserTab, pixels: F64) {
   tab.scroll_by(css(".mosaic"), 0.0, pixels)
+  wait(100ms)
+}
+
+pub fn press(tab: BrowserTab, key: Str) {
+  tab.press(key)
+  wait(100ms)
+}
+
+// A finger lands `x` pixels from a slider's left end, goes so far across and down, and lifts.
+pub fn touch(tab: BrowserTab, slider: Str, x: F64, across: F64 = 0.0, down: F64 = 0.0) {
+  y = tab.bounding_box(slider).height / 2.0
+  tab.finger_down(slider, x, y)
+  if across != 0.0 or down != 0.0 { tab.finger_move(slider, x + across, y + down) }
+  tab.finger_up()
   wait(100ms)
 }
 

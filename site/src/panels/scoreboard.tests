@@ -46,7 +46,7 @@ test "the standings follow the night, forward and back" with test_tabs {
 
 test "in the lock-in, the player's row is placed by the count at 20:00" with test_tabs {
   set_time_limit(120s)
-  tab = open_tab("/?pond=mirror&lily=real&heat=8&season=x")
+  tab = open_tab("/?pond=mirror&lily=real&heat=8")
   skip_to(tab, :supper)
   expect words(tab, ".basis") == "in order of the 20:00 count"
   expect rows(tab)[..2]

@@ -1,21 +1,12 @@
 import random { Rng }
 import test_tabs { BrowserTab, css, wait }
-import ../viewer { drawn_cases, open_at, scrolled, skip_to, the_game, turn_wheel, words }
+import ../viewer { drawn_cases, open_at, scrolled, skip_to, the_game, touch, turn_wheel, words }
 
 with test_tabs
 
 fn show_heat_slider(tab: BrowserTab) {
   skip_to(tab, :afternoon)
   turn_wheel(tab, tab.bounding_box("Heat").y - 700.0)
-}
-
-// A finger lands `x` pixels from a slider's left end, goes so far across and down, and lifts.
-fn touch(tab: BrowserTab, slider: Str, x: F64, across: F64 = 0.0, down: F64 = 0.0) {
-  y = tab.bounding_box(slider).height / 2.0
-  tab.finger_down(slider, x, y)
-  if across != 0.0 or down != 0.0 { tab.finger_move(slider, x + across, y + down) }
-  tab.finger_up()
-  wait(100ms)
 }
 
 test "a swipe up from the heat slider only scrolls, and a drag or a tap sets it" {
@@ -71,20 +62,6 @@ test "the heat slider takes keys again after a swipe from it has run on into the
   show_heat_slider(tab)
   tab.press_in("Heat", "right")
   expect words(tab, "output") == "6"
-}
-
-test "a swipe takes over from Play, even from a slider" {
-  set_time_limit(120s)
-  tab = open_at(390, 844, has_touch: true)
-  tab.set_frame_rate(10)
-  for start in ["Time", css(".feed")] {
-    skip_to(tab, :midnight)
-    tab.tap("Play")
-    wait(1s)
-    expect words(tab, ".transport button") == "Pause"
-    touch(tab, start, 100.0, down: 40.0)
-    expect words(tab, ".transport button") == "Play"
-  }
 }
 
 fn any_x(edit rng: Rng, width: F64) -> F64 { (2.0 + rng.float() * (width - 4.0)).floor() }

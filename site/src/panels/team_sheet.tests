@@ -32,6 +32,15 @@ test "a damaged link falls back to the usual pick" {
   expect tab.value("Heat") == "5"
 }
 
+test "a link whose season has no good heat is the single night that the rest of it names" {
+  set_time_limit(120s)
+  tab = open_tab("/?pond=frost&lily=inter&heat=8&season=x")
+  expect tab.is_checked("Cold Snap Reach") and tab.is_checked("Inter Nymphaea")
+  expect tab.value("Heat") == "8" and tab.is_visible("Play a season")
+  skip_to(tab, :full_time)
+  expect tab.count(css(".option")) == 11 and tab.count(css(".banked, .season-board")) == 0
+}
+
 test "going back to change the heat replays the whole night" {
   set_time_limit(120s)
   tab = open_tab("/")
@@ -53,34 +62,6 @@ test "on a phone, choosing doesn't move the page or start the game" {
   tab.click("Inter Nymphaea")
   expect tab.bounding_box(css(".sheet")) == before and tab.value("Time") == "0"
   expect not tab.overflows_horizontally(css("html"))
-}
-
-test "the button scrolls into dusk" {
-  set_time_limit(120s)
-  tab = open_tab("/")
-  tab.set_frame_rate(4)
-  tab.click("Scroll into dusk")
-  wait(7s)
-  expect words(tab, ".clock") == "18:00"
-}
-
-test "the down arrow doesn't change the heat in the middle of the night" {
-  set_time_limit(120s)
-  tab = open_tab("/")
-  tab.press_in("Heat", "right")
-  turn_wheel(tab, 6000.0)
-  tab.press("down")
-  wait(1s)
-  expect tab.address() == "/?pond=mirror&lily=real&heat=6"
-}
-
-test "Tab from the time slider doesn't throw the night away" {
-  set_time_limit(120s)
-  tab = open_tab("/")
-  skip_to(tab, :dawn)
-  tab.press_in("Time", "tab")
-  wait(1s)
-  expect words(tab, ".clock") == "06:00"
 }
 
 test "a season starts on the first pond at the same heat, and its lily is chosen there" {

@@ -6,7 +6,7 @@ import ./flights { is_in_flower, pose_at }
 
 test "the signs give each flower's cost, and whose beetles land and ditch" with test_tabs {
   set_time_limit(120s)
-  tab = open_tab("/?pond=mirror&lily=real&heat=8&season=x")
+  tab = open_tab("/?pond=mirror&lily=real&heat=8")
   skip_to(tab, :take_off)
   expect words(tab, ".fare") == "Near: 2 tiles | Middle: 3 tiles | Far: 4 tiles"
   expect tab.count(css(".landed, .losses")) == 0

@@ -1,6 +1,6 @@
-import test_tabs { BoundingBox, BrowserTab, css, open_tab }
+import test_tabs { BrowserTab, css, open_tab }
 import ../rules/pond { Team }
-import ../viewer { skip_to, turn_wheel, words }
+import ../viewer { skip_to, words }
 
 with test_tabs
 
@@ -86,23 +86,6 @@ test "each stack is made of as many of its team's tiles as its label says" {
   expect labels.size == 20
 }
 
-test "scrolling backward returns every tile to its place, even in mid-air" {
-  set_time_limit(120s)
-  tab = open_tab("/")
-  var seen = List<List<BoundingBox>>()
-  for _ in 0..14 {
-    seen.push(tab.bounding_boxes(css(".gold")))
-    turn_wheel(tab, 830.0)
-  }
-
-  for step, places in reverse seen {
-    // The first step is only the sunset, which moves no gold.
-    expect places.size == 300 and (places == tab.bounding_boxes(css(".gold"))) == (step == 0)
-    turn_wheel(tab, -830.0)
-    expect places == tab.bounding_boxes(css(".gold"))
-  }
-}
-
 test "the scent, the captions and the laurels follow the game" {
   set_time_limit(120s)
   tab = open_tab("/?heat=7")
@@ -159,7 +142,7 @@ test "all 66 of a lily's tiles fit in the Left over chart, with the banked ones 
 
 test "nothing is marked as banked on a single night, or in the last round" {
   set_time_limit(120s)
-  tab = open_tab(each("/?pond=mirror&lily=real&heat=8&season=x", "/?lily=real&season=5-8-2-9-4"))
+  tab = open_tab(each("/?pond=mirror&lily=real&heat=8", "/?lily=real&season=5-8-2-9-4"))
   skip_to(tab, :full_time)
   expect words(tab, ".clock") == "20:30" and tab.count(css(".banked, .banked-key")) == 0
 }

@@ -1,3 +1,4 @@
+// Changing the window's size never changes the moment.
 import random
 import test_tabs { BrowserTab, becomes_true, css, open_tab, wait }
 import ../viewer {

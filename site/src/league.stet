@@ -18,6 +18,7 @@ live finished_heats: List<Heat>? = if @season_heats.is_empty() {
   @season_heats[..@season_heats.size - 1]
 }
 
+// This is none on a single night, and is what a view asks to choose its screen.
 pub live season = @finished_heats.map(heats => Season(@backed, heats))
 
 pub live pick = if @season is some(season) and @season_heats.last() is some(heat) {
@@ -32,28 +33,31 @@ pub live pick = if @season is some(season) and @season_heats.last() is some(heat
 
 pub live played = Game(@pick)
 
+// This is for the opening screen's controls, which can't be used once the night has begun.
 pub fn choose(chosen: Pick) {
-  if chosen.is_in_season and @finished_heats is some(heats) {
-    show_season(chosen.team, heats + [chosen.heat])
+  if @finished_heats is some(heats) {
+    visit.set_query(season_query(chosen.team, heats + [chosen.heat]))
   } else {
-    visit.set_query("?pond={chosen.pond.name}&lily={chosen.team.name}&heat={chosen.heat}")
+    visit.set_query(night_query(chosen))
   }
 }
 
-// This comes before a move to another night, so that its result doesn't show.
-pub fn start_over() {
+pub fn start_night(night: Pick) { start_over(night_query(night)) }
+pub fn start_season() { start_over(season_query(@backed, [@pick.heat])) }
+pub fn start_next_round() { start_over(season_query(@backed, @season_heats + [@pick.heat])) }
+pub fn leave_season() { start_night(@pick) }
+
+// The clock goes back to 17:00 before the pick changes, or the new night's result would show.
+fn start_over(query: Text) {
   play.pause_at(:afternoon)
   Window.focus("title")
+  visit.set_query(query)
 }
 
-pub fn start_season() { show_season(@backed, [@pick.heat]) }
-
-pub fn start_next_round() { show_season(@backed, @season_heats + [@pick.heat]) }
-
-pub fn leave_season() {
-  choose(Pick { pond: @pick.pond, team: @backed, heat: @pick.heat })
+fn night_query(night: Pick) -> Text {
+  "?pond={night.pond.name}&lily={night.team.name}&heat={night.heat}"
 }
 
-fn show_season(team: Team, heats: [Heat]) {
-  visit.set_query("?lily={team.name}&season={heats.map(heat => "{heat}").join("-")}")
+fn season_query(team: Team, heats: [Heat]) -> Text {
+  "?lily={team.name}&season={heats.map(heat => "{heat}").join("-")}"
 }

@@ -10,27 +10,14 @@ import ../scene/trophy { Trophy }
 import ../scrolling/clock
 import ./season_board { SeasonBoard }
 
-fn start_over(pick: Pick) {
-  league.start_over()
-  league.choose(pick)
-}
-
 pub view Report(game: Game) {
-  live champions = league.season?.crowned_at(game, clock.reported) else []
-
   <div class="report" style.--tint={game.pick.team.color}>
-    if not @champions.is_empty() {
-      <div class="crowning">
-        <Trophy champions={@champions}/><h2>{verdict.crowning(@champions)}</h2>
-      </div>
-    }
-    <header>
-      <h2 class="verdict">{verdict.headline(game)}</h2>
-      <p class="summary">{verdict.summary(game)}</p>
-    </header>
     if league.season is some(season) {
+      <Crowning champions={season.crowned_at(game, clock.reported)}/>
+      <Verdict game={game}/>
       <SeasonSoFar game={game} entries={season.table_at(game, clock.reported)}/>
     } else {
+      <Verdict game={game}/>
       <OtherHeats game={game}/>
     }
     <p class="key">
@@ -38,6 +25,19 @@ pub view Report(game: Game) {
       "The ponds, the figures and the league are made up."
     </p>
   </div>
+}
+
+view Crowning(champions: List<Team>) {
+  if champions.is_empty() { return }
+
+  <div class="crowning"><Trophy champions={champions}/><h2>{verdict.crowning(champions)}</h2></div>
+}
+
+view Verdict(game: Game) {
+  <header>
+    <h2 class="verdict">{verdict.headline(game)}</h2>
+    <p class="summary">{verdict.summary(game)}</p>
+  </header>
 }
 
 view SeasonSoFar(game: Game, entries: List<Entry>) {
@@ -56,25 +56,9 @@ view SeasonSoFar(game: Game, entries: List<Entry>) {
   </div>
   if next_pond is some(pond) {
     <Banks game={game}/>
-    <button
-      class="primary"
-      on.click={
-        league.start_over()
-        league.start_next_round()
-      }
-    >
-      "On to {pond.title}"
-    </button>
+    <button class="primary" on.click={league.start_next_round()}>"On to {pond.title}"</button>
   } else {
-    <button
-      class="primary"
-      on.click={
-        league.start_over()
-        league.start_season()
-      }
-    >
-      "New season"
-    </button>
+    <button class="primary" on.click={league.start_season()}>"New season"</button>
   }
 }
 
@@ -103,7 +87,7 @@ view OtherHeats(game: Game) {
         <Option
           option={option}
           is_played={option.heat == game.pick.heat}
-          on.choose={start_over(Pick { ..game.pick, heat: option.heat })}
+          on.choose={league.start_night(Pick { ..game.pick, heat: option.heat })}
         />
       }
     </div>
@@ -112,7 +96,7 @@ view OtherHeats(game: Game) {
       " Each block is a beetle, and the hollow ones ditch. Choose a column to replay it."
     </p>
   </div>
-  <button class="primary" on.click={start_over(Pick { ..game.pick, pond: @next_pond })}>
+  <button class="primary" on.click={league.start_night(Pick { ..game.pick, pond: @next_pond })}>
     "On to {@next_pond.title}"
   </button>
 }

@@ -8,6 +8,7 @@ import ../rules/game { Pick }
 import ../rules/gold { max_roots }
 import ../rules/lily { max_heat }
 import ../rules/pond { Pond, Team }
+import ../rules/season_table { Entry }
 import ../scrolling/clock
 import ../scrolling/play
 import ./season_board { SeasonBoard }
@@ -17,13 +18,11 @@ import ./slider { Slider }
 // pick unseen, or scroll the night away to show it.
 pub view TeamSheet() {
   <section class="chapter-page sheet" inert={clock.reported != :afternoon}>
-    <Heading pick={league.pick}/>
     if league.season is some(season) {
-      <SeasonBoard entries={season.table_at(league.played, :afternoon)} backed={league.pick.team}/>
+      <RoundSheet pick={league.pick} entries={season.table_at(league.played, :afternoon)}/>
+    } else {
+      <NightSheet pick={league.pick}/>
     }
-    <PondChoice pick={league.pick}/>
-    <LilyChoice pick={league.pick}/>
-    <HeatChoice pick={league.pick}/>
     <button class="primary" on.click={scroll_into_dusk()}>
       <Icon name={icons.chevrons_down}/>"Scroll into dusk"
     </button>
@@ -36,35 +35,84 @@ fn scroll_into_dusk() {
   play.start()
 }
 
-fn switch_play() {
-  league.start_over()
-  if league.pick.is_in_season { league.leave_season() } else { league.start_season() }
+view NightSheet(pick: Pick) {
+  <header>
+    <button class="small" on.click={league.start_season()}>
+      <Icon name={icons.trophy}/>"Play a season"
+    </button>
+    <Title above="The Overnight" name="Lily League"/>
+    <p>
+      "Gold tiles are a lily's energy. Burn some to lure beetles tonight, and feed them the rest. "
+      "You score only for those that fly on to a "
+      <b>"fresh white flower"</b>" tomorrow."
+    </p>
+  </header>
+  <fieldset>
+    <legend>"Pick a pond"</legend>
+    <div class="choices">
+      for pond in Pond.all { <PondChoice pick={pick} pond={pond}/> }
+    </div>
+    <Conditions pond={pick.pond}/>
+  </fieldset>
+  <fieldset>
+    <legend>"Back a lily"</legend>
+    <div class="choices">
+      for team in Team.all { <LilyChoice pick={pick} team={team}/> }
+    </div>
+  </fieldset>
+  <HeatChoice pick={pick} legend="Set its heat"/>
 }
 
-view Heading(pick: Pick) {
+view RoundSheet(pick: Pick, entries: List<Entry>) {
+  is_settled = pick.pond.round() > 1
+
   <header>
-    <button class="small" on.click={switch_play()}>
-      if pick.is_in_season {
-        "Leave the season"
-      } else {
-        <Icon name={icons.trophy}/>"Play a season"
-      }
-    </button>
-    <h1 id="title" tabindex="-1">
-      if pick.is_in_season {
-        <small>"Lily League "</small><span>"Round {pick.pond.round()} of {Pond.all.size}"</span>
-      } else {
-        <small>"The Overnight "</small><span>"Lily League"</span>
-      }
-    </h1>
-    if not pick.is_in_season {
-      <p>
-        "Gold tiles are a lily's energy. Burn some to lure beetles tonight, and feed them the rest. "
-        "You score only for those that fly on to a "
-        <b>"fresh white flower"</b>" tomorrow."
-      </p>
-    }
+    <button class="small" on.click={league.leave_season()}>"Leave the season"</button>
+    <Title above="Lily League" name="Round {pick.pond.round()} of {Pond.all.size}"/>
   </header>
+  <SeasonBoard entries={entries} backed={pick.team}/>
+  <fieldset>
+    <legend>{pick.pond.title}</legend>
+    <Conditions pond={pick.pond}/>
+  </fieldset>
+  <fieldset>
+    <legend>
+      if is_settled { "The lilies" } else { "Back a lily" }
+    </legend>
+    <div class="choices">
+      for team in Team.all {
+        <LilyChoice pick={pick} team={team} is_settled={is_settled}>
+          <small class="team-tiles">{tiles(pick.halo_of(team))}</small>
+          if pick.challenger?.team == team { <b class="challenger">"Challenger"</b> }
+        </LilyChoice>
+      }
+    </div>
+    <p class="stakes">
+      if pick.challenger is some(rival) {
+        "{rival.team.short_title} are your challenger, and have picked their heat for this pond."
+      } else {
+        "You keep it all season. Up to {tiles(max_roots)} left in a halo are banked for the next round."
+      }
+    </p>
+  </fieldset>
+  <HeatChoice pick={pick} legend="Set your heat"/>
+}
+
+view Title(above: Str, name: Str) {
+  <h1 id="title" tabindex="-1"><small>"{above} "</small><span>{name}</span></h1>
+}
+
+view PondChoice(pick: Pick, pond: Pond) {
+  <label class="choice">
+    <input
+      type="radio"
+      name="pond"
+      aria-label={pond.title}
+      checked={pond == pick.pond}
+      on.change={league.choose(Pick { ..league.pick, pond })}
+    />
+    {pond.title}
+  </label>
 }
 
 table forecast(pond: Pond) -> Str {
@@ -75,84 +123,38 @@ table forecast(pond: Pond) -> Str {
   :gale     => "The wind shreds scent and makes flying dear."
 }
 
-view PondChoice(pick: Pick) {
-  <fieldset>
-    if pick.is_in_season {
-      <legend>{pick.pond.title}</legend>
-    } else {
-      <legend>"Pick a pond"</legend>
-      <div class="choices">
-        for venue in Pond.all {
-          <label class="choice">
-            <input
-              type="radio"
-              name="pond"
-              aria-label={venue.title}
-              checked={venue == pick.pond}
-              on.change={league.choose(Pick { ..league.pick, pond: venue })}
-            />
-            {venue.title}
-          </label>
-        }
-      </div>
-    }
-    <p class="forecast">{forecast(pick.pond)}</p>
-    <dl>
-      <div><dt>"Beetles"</dt><dd>{pick.pond.swarm}</dd></div>
-      <div><dt>"Night low"</dt><dd>"{pick.pond.low}°C"</dd></div>
-      <div><dt>"Scent"</dt><dd>"×{pick.pond.carry}"</dd></div>
-      <div><dt>"Each flight"</dt><dd>"{pick.pond.fare(0)}–{pick.pond.fare(2)} tiles"</dd></div>
-    </dl>
-  </fieldset>
+view Conditions(pond: Pond) {
+  <p class="forecast">{forecast(pond)}</p>
+  <dl>
+    <div><dt>"Beetles"</dt><dd>{pond.swarm}</dd></div>
+    <div><dt>"Night low"</dt><dd>"{pond.low}°C"</dd></div>
+    <div><dt>"Scent"</dt><dd>"×{pond.carry}"</dd></div>
+    <div><dt>"Each flight"</dt><dd>"{pond.fare(0)}–{pond.fare(2)} tiles"</dd></div>
+  </dl>
 }
 
-view LilyChoice(pick: Pick) {
-  is_settled = pick.is_in_season and pick.pond.round() > 1
-
-  <fieldset>
-    <legend>
-      if is_settled { "The lilies" } else { "Back a lily" }
-    </legend>
-    <div class="choices">
-      for team in Team.all {
-        <label class="choice" style.--tint={team.color}>
-          <input
-            type="radio"
-            name="lily"
-            aria-label={team.title}
-            checked={team == pick.team}
-            disabled={is_settled}
-            on.change={league.choose(Pick { ..league.pick, team })}
-          />
-          {team.title}
-          <small class="team-heat">"heat {pick.heat_of(team)}"</small>
-          if pick.is_in_season {
-            <small class="team-tiles">{tiles(pick.halo_of(team))}</small>
-          }
-          if pick.challenger?.team == team { <b class="challenger">"Challenger"</b> }
-        </label>
-      }
-    </div>
-    if pick.challenger is some(rival) {
-      <p class="stakes">
-        "{rival.team.short_title} are your challenger, and have picked their heat for this pond."
-      </p>
-    } else if pick.is_in_season {
-      <p class="stakes">
-        "You keep it all season. Up to {tiles(max_roots)} left in a halo are banked for the next round."
-      </p>
-    }
-  </fieldset>
+view LilyChoice(pick: Pick, team: Team, is_settled: Bool = false, children: view()) {
+  <label class="choice" style.--tint={team.color}>
+    <input
+      type="radio"
+      name="lily"
+      aria-label={team.title}
+      checked={team == pick.team}
+      disabled={is_settled}
+      on.change={league.choose(Pick { ..league.pick, team })}
+    />
+    {team.title}
+    <small class="team-heat">"heat {pick.heat_of(team)}"</small>
+    children()
+  </label>
 }
 
-view HeatChoice(pick: Pick) {
+view HeatChoice(pick: Pick, legend: Str) {
   energy = league.played.lily(pick.team, :lock).gold
   shivers = pick.pond.shiver_cost(pick.heat)
 
   <fieldset>
-    <legend>
-      "Set {if pick.is_in_season { "your" } else { "its" }} heat: "<output>{pick.heat}</output>
-    </legend>
+    <legend>"{legend}: "<output>{pick.heat}</output></legend>
     <Slider
       aria-label="Heat"
       max={max_heat}

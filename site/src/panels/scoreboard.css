@@ -1,13 +1,10 @@
 header { display: flex; align-items: baseline; justify-content: space-between; margin-bottom: 0.5rem; }
 h2 { margin: 0; font-size: 1.35rem; }
 .basis { margin: 0; font: italic 1rem var(--font-heading); color: var(--muted-foreground); }
-.scoreboard { margin-bottom: 0.6rem; container-type: inline-size; }
-.scoreboard :global(:is(th, td)) { height: auto; padding: 0.4rem 0.7cqw; font-size: 0.875rem; white-space: nowrap; }
+.scoreboard { margin-bottom: 0.6rem; }
+.scoreboard :global(:is(th, td)) { padding: 0.4rem 0.7cqw; font-size: 0.875rem; }
 .scoreboard :global(thead th) { font-size: min(0.875rem, 3.9cqw); }
-.scoreboard :global(tr) { --row-background: var(--background); }
-.scoreboard :global(:is(th, td)) { background: var(--row-background); }
 .scoreboard :global(td:last-child) { font-weight: 700; }
-.scoreboard :global(tr:has(.backed)) { --row-background: #252c58; }
 
 /* The patch hangs into the cell's padding, so that its figure stays in line with the others. */
 .short { margin-right: -0.7cqw; padding-inline: 0.7cqw; border-radius: 2px; background: #ffd3e2; color: #7a0c30; }

@@ -1,13 +1,13 @@
 // The live standings. The fourth column has whatever matters just then.
 import fields
-import extra/data_table { Column }
+import extra/data_table
 import ../rules/beat { Beat, clock_text }
 import ../rules/clues { latest_clue }
 import ../rules/game { Game }
 import ../rules/pond { Team }
 import ../rules/ration { Ration, ration_at }
 import ../rules/standings { Standing, standings_at }
-import ./team_name { TeamName }
+import ./board { Board, TeamName, figure, heading }
 
 data Line {
   rank: Text,
@@ -31,7 +31,7 @@ pub view Scoreboard(game: Game, beat: Beat) {
   ]
   live table = data_table.table(@lines, line => "{line.team.name}", @columns)
 
-  <div class="scoreboard">
+  <Board class="scoreboard">
     <header><h2>"Standings"</h2><p class="basis">{basis(beat)}</p></header>
     // It never has to scroll, and a Tab stop here would turn the clock back to center it.
     <data_table.Table table={@table} label="Standings" cards={false} tabindex="-1">
@@ -45,15 +45,7 @@ pub view Scoreboard(game: Game, beat: Beat) {
         }
       }
     </data_table.Table>
-  </div>
-}
-
-pub fn heading(field: Str, label: Str) -> Column {
-  data_table.column(field, label, sortable: false)
-}
-
-pub fn figure(field: Str, label: Str) -> Column {
-  Column { ..heading(field, label), numeric: true }
+  </Board>
 }
 
 fn line_for(standing: Standing, game: Game, beat: Beat) -> Line {

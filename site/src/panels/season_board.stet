@@ -2,8 +2,7 @@
 import extra/data_table { Column }
 import ../rules/pond { Pond, Team }
 import ../rules/season_table { Entry }
-import ./scoreboard { figure, heading }
-import ./team_name { TeamName }
+import ./board { Board, TeamName, figure, heading }
 
 pub view SeasonBoard(entries: List<Entry>, backed: Team) {
   live columns = [heading("rank", "#"), heading("team", "Team")]
@@ -11,7 +10,7 @@ pub view SeasonBoard(entries: List<Entry>, backed: Team) {
     + [figure("total", "Total"), figure("ponds_won", "Won")]
   live table = data_table.table(entries, entry => "{entry.team.name}", @columns)
 
-  <div class="season-board">
+  <Board class="season-board">
     <data_table.Table table={@table} label="Season table" cards={false} tabindex="-1">
       view cell(entry, field) {
         if field == "team" {
@@ -27,5 +26,5 @@ pub view SeasonBoard(entries: List<Entry>, backed: Team) {
         }
       }
     </data_table.Table>
-  </div>
+  </Board>
 }

@@ -1,2 +1,0 @@
-.name { font-weight: 700; }
-.backed::after { content: " ★" / " (your lily)"; }

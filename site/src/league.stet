@@ -44,7 +44,11 @@ pub fn choose(chosen: Pick) {
 
 pub fn start_night(night: Pick) { start_over(night_query(night)) }
 pub fn start_season() { start_over(season_query(@backed, [@pick.heat])) }
-pub fn start_next_round() { start_over(season_query(@backed, @season_heats + [@pick.heat])) }
+
+pub fn start_next_round() {
+  start_over(season_query(@backed, @season_heats + [@pick.heat]))
+}
+
 pub fn leave_season() { start_night(@pick) }
 
 // The clock goes back to 17:00 before the pick changes, or the new night's result would show.

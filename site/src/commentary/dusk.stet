@@ -4,6 +4,7 @@ import ../rules/game { Game }
 import ../rules/gold { usual_halo }
 import ../rules/pond { Team }
 import ../rules/rulebook { look_alike }
+import ../rules/secrets { counted_guests }
 import ./call { Call, beetles, fullest, lead_phrase, leaders, names, tiles }
 
 pub fn welcome(game: Game) -> Call {
@@ -71,7 +72,7 @@ pub proof fn wave_keeps_the_secret(one: Game, other: Game, beat: Beat, headline:
 }
 
 pub fn rush(game: Game) -> Call {
-  counted = Team.all.sum(team => game.lily(team, :third_wave).guests.size)
+  counted = Team.all.sum(team => counted_guests(game, team))
   Call {
     headline: "Here comes the rush!",
     jacana: "{beetles(game.pick.pond.swarm - counted)} at once, out of the right bank! I've lost count!",

@@ -3,6 +3,7 @@
 import ../rules/clues { Clue }
 import ../rules/game { Game }
 import ../rules/pond { Team, comfortable_degrees }
+import ../rules/secrets { last_count }
 import ./call { Call, Leaders, beetles, fullest, leaders, names, tiles }
 
 fn rivals(game: Game) -> List<Team> { Team.all.filter(team => team != game.pick.team) }
@@ -12,7 +13,7 @@ fn suspects(game: Game, clue: Clue) -> Leaders {
 }
 
 pub fn lock(game: Game) -> Call {
-  best = fullest(game, :third_wave)
+  best = fullest(game, last_count)
   Call {
     headline: "The petals shut",
     jacana: "That's the lock-in! {names(best.teams)} led the last count on {best.figure}, but who has what now?",

@@ -3,6 +3,7 @@ import ../rules/beat { Beat }
 import ../rules/clues { read_alike }
 import ../rules/game { Game }
 import ../rules/rulebook { look_alike }
+import ../rules/secrets { last_count }
 import ./call { Call, fullest }
 import ./dusk
 import ./flight
@@ -65,7 +66,7 @@ pub proof fn commentary_keeps_the_secret(one: Game, other: Game, beat: Beat) {
     :rush => { prove dusk.rush(one) == dusk.rush(other) }
     :lock => {
       // This call goes by nothing but the leaders at 20:00.
-      prove identical(fullest(one, :third_wave), fullest(other, :third_wave))
+      prove identical(fullest(one, last_count), fullest(other, last_count))
       prove lock_in.lock(one) == lock_in.lock(other)
     }
     :supper => { prove lock_in.supper(one) == lock_in.supper(other) }

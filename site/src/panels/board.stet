@@ -3,9 +3,7 @@ import extra/data_table { Column }
 import ../rules/pond { Team }
 
 // This goes round a table, and picks out the row of the backed lily.
-pub view Board(children: view(), ...div) {
-  <div class="board" ...>children()</div>
-}
+pub view Board(children: view(), ...div) {<div class="board" ...>children()</div>}
 
 pub view TeamName(team: Team, is_backed: Bool) {
   <span class="name" class.backed={is_backed} style.color={team.color}>{team.short_title}</span>

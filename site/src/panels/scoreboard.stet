@@ -6,6 +6,7 @@ import ../rules/clues { latest_clue }
 import ../rules/game { Game }
 import ../rules/pond { Team }
 import ../rules/ration { Ration, ration_at }
+import ../rules/secrets { are_catches_secret, last_count }
 import ../rules/standings { Standing, standings_at }
 import ./board { Board, TeamName, figure, heading }
 
@@ -92,8 +93,8 @@ fn detail(standing: Standing, game: Game, beat: Beat) -> Text {
 }
 
 fn basis(beat: Beat) -> Text {
-  if beat.hides_catches() {
-    return "in order of the {clock_text(Beat.third_wave.minutes())} count"
+  if are_catches_secret(beat) {
+    return "in order of the {clock_text(last_count.minutes())} count"
   }
 
   if beat.is_before(:near_leg) { return "by beetles, for now" }

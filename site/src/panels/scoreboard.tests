@@ -154,7 +154,7 @@ test "in every game, each line of the table says what may be known at that beat,
       for row in standings_at(played, moment) {
         (line, host) = (line_for(row, played, moment), played.lily(row.team, moment))
         expect (line.team, line.heat, line.points) == (row.team, host.heat, host.points())
-        expect line.rank.to_int() == row.rank and (line.rank == "?") == moment.hides_catches()
+        expect line.rank.to_int() == row.rank and (line.rank == "?") == are_catches_secret(moment)
         expect (detail_title(moment), line.detail) == due_detail(played, row.team, moment)
         ration = ration_at(played, row.team, moment)
         expect line.is_short == ration.is_short(pick.pond)
@@ -164,7 +164,7 @@ test "in every game, each line of the table says what may be known at that beat,
           :tenths(tenths) => (F64(tenths) / 10.0).to_fixed(1)
         }
 
-        if moment.hides_catches() and row.team != pick.team {
+        if are_catches_secret(moment) and row.team != pick.team {
           expect line.guests == "{played.lily(row.team, :third_wave).guests.size} + ?"
         } else {
           expect line.guests == "{host.guests.size}"

@@ -1,5 +1,3 @@
-import ./rulebook
-
 // The timetable, which is the same on every pond. Hours count on from the first day's midnight.
 pub table Beat | hour: Int | minute: Int {
   afternoon    | 17        | 0
@@ -33,13 +31,6 @@ pub fn Beat.minutes(self) -> Int { @hour * 60 + @minute }
 // Full time is followed by itself, and the afternoon is preceded by itself.
 pub fn Beat.next(self) -> Beat { Beat.all.get(Int(self) + 1) else self }
 pub fn Beat.previous(self) -> Beat { Beat.all.get(Int(self) - 1) else self }
-
-// The rush is too quick to count, and then the petals are in the way.
-pub fn Beat.hides_catches(self) -> Bool {
-  claim result == rulebook.is_secret_at(self)
-
-  not @is_before(:rush) and @is_before(:reopening)
-}
 
 pub fn clock_text(minutes: Int) -> Text {
   "{(minutes / 60 % 24).zero_pad(2)}:{(minutes % 60).zero_pad(2)}"

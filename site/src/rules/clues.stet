@@ -4,6 +4,7 @@ import random
 import ./beat { Beat }
 import ./game { Game }
 import ./pond { Team }
+import ./secrets { are_catches_secret }
 
 pub table Clue | beat: Beat   | title: Str | unit: Str {
   waterline    | :midnight    | "Sag"      | " mm"
@@ -31,7 +32,7 @@ fn tiles_served(game: Game, team: Team, meal: Beat) -> Int {
 
 // Clues stop mattering once the count is revealed.
 pub fn latest_clue(beat: Beat) -> Clue? {
-  if not beat.hides_catches() { return none }
+  if not are_catches_secret(beat) { return none }
   Clue.all.last_where(clue => not beat.is_before(clue.beat))
 }
 

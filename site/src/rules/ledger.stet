@@ -1,26 +1,19 @@
-// Where the audience sees the gold. What goes on inside a closed rival only shows once it reopens.
+// Where the audience sees the gold. What goes on inside a shut rival only shows once it reopens.
 import ./beat { Beat }
 import ./game { Game, follows_timetable, only_burns_at_dusk }
 import ./gold { Gold, Pile }
 import ./pond { Team }
 import ./rulebook { look_alike }
+import ./secrets { is_shut_rival }
 
-pub fn is_sealed(game: Game, team: Team, beat: Beat) -> Bool {
-  claim result == (team != game.pick.team and game.lily(team, beat).bloom is :shut | :ripe) by {
-    follows_timetable(game, team, beat)
-  }
-
-  team != game.pick.team and not beat.is_before(:lock) and beat.is_before(:reopening)
-}
-
-// A sealed lily's tiles stay where they were last seen.
+// A shut rival's tiles stay where they were last seen.
 pub fn visible_gold(game: Game, team: Team, beat: Beat) -> read Gold {
   claim result.roots == game.pick.roots[Int(team)] by { follows_timetable(game, team, :lock) }
 
-  claim is_sealed(game, team, beat) or result == game.lily(team, beat).gold
-  claim if is_sealed(game, team, beat) { result == game.lily(team, :rush).gold }
+  claim is_shut_rival(game, team, beat) or result == game.lily(team, beat).gold
+  claim if is_shut_rival(game, team, beat) { result == game.lily(team, :rush).gold }
 
-  game.lily(team, if is_sealed(game, team, beat) { :lock } else { beat }).gold
+  game.lily(team, if is_shut_rival(game, team, beat) { :lock } else { beat }).gold
 }
 
 pub data Ledger { stored: Int = 0, sealed: Int = 0, eaten: Int = 0, charted: Int = 0 }
@@ -34,7 +27,7 @@ spec data Share { stored: Int, sealed: Int, eaten: Int }
 // What one team adds to the account. The rest of its tiles are charted.
 spec fn share(game: Game, team: Team, beat: Beat) -> Share {
   seen = visible_gold(game, team, beat)
-  sealed = if is_sealed(game, team, beat) { seen.count(:store) } else { 0 }
+  sealed = if is_shut_rival(game, team, beat) { seen.count(:store) } else { 0 }
   Share { stored: seen.count(:store) - sealed, sealed, eaten: seen.eaten() }
 }
 
@@ -57,7 +50,7 @@ pub fn ledger_at(game: Game, beat: Beat) -> Ledger {
 
     // The piles that are added up below have all of this lily's tiles between them.
     proof gold.every_tile_is_counted_once(seen)
-    if is_sealed(game, team, beat) {
+    if is_shut_rival(game, team, beat) {
       ledger.sealed += seen.count(:store)
     } else {
       ledger.stored += seen.count(:store)

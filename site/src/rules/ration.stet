@@ -4,6 +4,7 @@ import ./game { Game, catch_never_shrinks, follows_timetable, only_burns_at_dusk
 import ./gold { every_tile_is_counted_once }
 import ./pond { Pond, Team }
 import ./rulebook { is_secret_at, look_alike }
+import ./secrets { is_catch_secret }
 
 const meals: List<Beat> = [:supper, :midnight, :small_hours, :dawn, :noon, :siesta]
 const middle_leg = 1
@@ -24,7 +25,7 @@ pub fn ration_at(game: Game, team: Team, beat: Beat) -> Ration {
   }
 
   // A rival's halo is known, so its ration would tell how many guests share it.
-  if beat.hides_catches() and team != game.pick.team { return :secret }
+  if is_catch_secret(game, team, beat) { return :secret }
 
   lily = game.lily(team, if beat.is_before(:take_off) { beat } else { :take_off })
   guests = lily.guests.size

@@ -3,10 +3,11 @@ import ./beat { Beat }
 import ./game { Game, catch_never_shrinks, no_points_before_the_flight }
 import ./pond { Team }
 import ./rulebook { count_at_eight, is_secret_at, look_alike }
+import ./secrets { are_catches_secret, counted_guests, is_catch_secret }
 
 pub type Catch = exactly(Int) | at_least(Int)
 
-// Teams that are level share a rank, and nobody has one while the catches are hidden.
+// Teams that are level share a rank, and nobody has one while the catches are secret.
 pub data Standing { team: Team, rank: Int?, guests: Catch, ditched: Int, points: Int }
 
 // The table goes by the last full count of guests, until the last flight brings points.
@@ -20,7 +21,7 @@ pub fn merit(game: Game, team: Team, beat: Beat) -> Int {
       game.lily(team, beat).guests.count(guest => guest == :scored)
     }
 
-  if beat.hides_catches() { return game.lily(team, :third_wave).guests.size }
+  if are_catches_secret(beat) { return counted_guests(game, team) }
   lily = game.lily(team, beat)
   if beat.is_before(:near_leg) { lily.guests.size } else { lily.points() }
 }
@@ -28,7 +29,7 @@ pub fn merit(game: Game, team: Team, beat: Beat) -> Int {
 pub fn standing(game: Game, team: Team, beat: Beat) -> Standing {
   claim result.team == team and result.points == game.lily(team, beat).points()
   claim if result.guests is :exactly(count) { count == game.lily(team, beat).guests.size }
-  claim (result.guests is :at_least(_)) == (team != game.pick.team and beat.hides_catches())
+  claim (result.guests is :at_least(_)) == (team != game.pick.team and is_secret_at(beat))
   claim result.ditched == game.lily(team, beat).guests.count(guest => guest is :ditched(_))
 
   // The 9 in "9 + ?" is the count at 20:00, and never promises more than is really there.
@@ -45,11 +46,14 @@ pub fn standing(game: Game, team: Team, beat: Beat) -> Standing {
   lily = game.lily(team, beat)
   own_merit = merit(game, team, beat)
   ahead = Team.all.count(other => merit(game, other, beat) > own_merit)
-  is_hidden = beat.hides_catches() and team != game.pick.team
   Standing {
     team,
-    rank: if beat.hides_catches() { none } else { ahead + 1 },
-    guests: if is_hidden { :at_least(own_merit) } else { :exactly(lily.guests.size) },
+    rank: if are_catches_secret(beat) { none } else { ahead + 1 },
+    guests: if is_catch_secret(game, team, beat) {
+      :at_least(counted_guests(game, team))
+    } else {
+      :exactly(lily.guests.size)
+    },
     ditched: lily.ditched(),
     points: lily.points(),
   }

@@ -5,7 +5,7 @@ import ../rules/game { Game }
 import ../rules/lily { Guest, last_leg }
 import ../rules/playhead { Playhead }
 import ../rules/pond { Team }
-import ../rules/standings { standing }
+import ../rules/secrets { is_beetle_out_of_sight }
 import ./geometry { Curve, Point, ease, huddle, mix, point, scatter, spiral }
 import ./layout { berth, chamber, fresh_flowers, width }
 import ./petals { petal_share, progress_behind_petals }
@@ -37,7 +37,7 @@ pub fn pose_at(game: Game, now: Playhead, team: Team, seat: Int) -> Pose? {
   // uncover those that hadn't burrowed.
   match now.beat.next() {
     :lock => fly(from, to, petal_share(now.progress))
-    :reopening if not is_hidden(game, :rush, team, seat) =>
+    :reopening if not is_beetle_out_of_sight(game, team, :rush, seat) =>
       fly(to, from, 1.0 - petal_share(now.progress))
     else => fly(from, to, share)
   }
@@ -78,7 +78,8 @@ fn perch(game: Game, moment: Beat, team: Team, seat: Int) -> Pose? {
   match guest {
     :inside => {
       at = berth(team) + chamber + spiral(seat, 9.2).flattened(0.8)
-      Pose { at, angle, scale: if is_hidden(game, moment, team, seat) { 0.0 } else { 0.95 } }
+      scale = if is_beetle_out_of_sight(game, team, moment, seat) { 0.0 } else { 0.95 }
+      Pose { at, angle, scale }
     }
     :flying => Pose {
       at: hovering(moment, team, seat, place_in_crowd(game, moment, team, seat).0),
@@ -102,13 +103,6 @@ fn perch(game: Game, moment: Beat, team: Team, seat: Int) -> Pose? {
       }
     }
   }
-}
-
-// While a catch is secret, an open flower shows just the guests that the standings count, and a
-// shut one shows none.
-fn is_hidden(game: Game, moment: Beat, team: Team, seat: Int) -> Bool {
-  :at_least(counted) = standing(game, team, moment).guests else return false
-  seat >= counted or game.lily(team, moment).bloom.is_closed
 }
 
 // Beetles circle their own flower at take-off, and after that they fly as one swarm.

@@ -1,10 +1,11 @@
 import ../rules/picks { every_pick }
+import ../rules/secrets { are_catches_secret }
 import ./petals { look_between }
 
 test "in every game, the player's beetles stay behind the petals while they shut, stay shut and part" {
   for pick in every_pick() {
     played = Game(pick)
-    for moment in Beat.all.filter(moment => moment.hides_catches()) {
+    for moment in Beat.all.filter(moment => are_catches_secret(moment)) {
       for seat in 0..played.lily(pick.team, :lock).guests.size {
         for progress in [0.0, 0.3, 0.6, 0.99] {
           pose = pose_at(played, Playhead { beat: moment, progress }, pick.team, seat)

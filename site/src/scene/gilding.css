@@ -4,7 +4,7 @@
 .shade-3 { fill: #ffd04e; }
 .kindling { stroke: #ff4a1c; stroke-width: 2.4; }
 .banked { fill: #0cb48c; stroke: #f7c53c; stroke-width: 1; }
-.sealed .gold { fill-opacity: 0.72; }
+.shut-rival .gold { fill-opacity: 0.72; }
 
 .socket { fill: #060918; fill-opacity: 0.45; stroke: currentColor; stroke-opacity: 0.4; stroke-width: 0.6; }
 .wall { fill: var(--background); }

@@ -1,8 +1,9 @@
 // Draws the gold, the sockets that it leaves behind, and the charts that it stacks into.
 import ../rules/beat { Beat }
 import ../rules/game { Game, Pick }
-import ../rules/ledger { is_sealed, visible_gold }
+import ../rules/ledger { visible_gold }
 import ../rules/pond { Team }
+import ../rules/secrets { is_shivering_secret, is_shut_rival }
 import ./geometry { polar }
 import ./layout {
   Chart, chart_floor, full_height, picture_height, stack_columns, stack_pitch, width,
@@ -17,7 +18,10 @@ pub view GoldTiles(game: Game, beat: Beat, tiles: [List<Tile>], is_in_picture: B
     // Until its flower opens, the tiles that the player has chosen to burn are marked.
     is_planning = team == game.pick.team and beat.is_before(:opening)
     at_lock = visible_gold(game, team, :lock)
-    <g class="team-{team.name}" class.sealed={is_in_picture and is_sealed(game, team, beat)}>
+    <g
+      class="team-{team.name}"
+      class.shut-rival={is_in_picture and is_shut_rival(game, team, beat)}
+    >
       for number, tile in tiles[Int(team)] key number {
         if tile.is_in_picture != is_in_picture { continue }
         is_kindling = is_planning and at_lock.places[number].pile == :burned
@@ -78,8 +82,7 @@ pub view Charts(game: Game, beat: Beat) {
     <g class="chart-{chart.name}" class.keyed={has_key}>
       for team in Team.all {
         count = visible_gold(game, team, beat).count(chart.pile)
-        is_unknown =
-          chart == :shivered and is_sealed(game, team, beat) and not beat.is_before(:chill)
+        is_unknown = chart == :shivered and is_shivering_secret(game, team, beat)
         <Stack
           chart={chart}
           team={team}

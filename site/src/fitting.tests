@@ -130,7 +130,7 @@ test "in the last flight, the plates leave the upper half of each pink flower in
     }
 
     // At 19:45, Dynamo's plates stand one above another, and the rest of the page is in view too.
-    stack = [".losses.team-dynamo", ".caption:nth-child(2 of .caption)", ".team-dynamo .name-plate"]
+    stack = [".team-dynamo .losses", ".team-dynamo .caption", ".team-dynamo .name-plate"]
     expect stack.map(plate => words(tab, plate)) == ["9 ditched", "3 points", "Dynamo"]
     boxes = stack.map(plate => tab.bounding_box(css("{plate} rect")))
     for at in 1..3 {

@@ -12,8 +12,9 @@ import ./scene/beetles { Beetles }
 import ./scene/camera { Camera }
 import ./scene/geometry { point }
 import ./scene/gilding { Charts }
-import ./scene/overlays { Captions, Scent }
+import ./scene/overlays { Scent }
 import ./scene/petals { look_between }
+import ./scene/plates { Captions }
 import ./scene/tile_paths { tiles_of }
 
 const secret_beats: List<Beat> = Beat.all[Int(Beat.rush)..Int(Beat.reopening)]

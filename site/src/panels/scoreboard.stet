@@ -86,7 +86,7 @@ fn detail_title(beat: Beat) -> Text {
 }
 
 fn detail(standing: Standing, game: Game, beat: Beat) -> Text {
-  if latest_clue(beat) is some(clue) { return "{clue.reading(game, standing.team)}{clue.unit}" }
+  if latest_clue(beat) is some(clue) { return clue.reading_text(game, standing.team) }
   energy = game.lily(standing.team, beat).gold
   if beat.is_before(:reopening) { return "{energy.count(:burned)}" }
   if beat.is_before(:near_leg) { "{energy.eaten()}" } else { "{standing.ditched}" }

@@ -26,6 +26,8 @@ pub fn Clue.reading(self, game: Game, team: Team) -> Int {
   }
 }
 
+pub fn Clue.reading_text(self, game: Game, team: Team) -> Text { "{@reading(game, team)}{@unit}" }
+
 fn tiles_served(game: Game, team: Team, meal: Beat) -> Int {
   game.lily(team, meal.previous()).gold.count(:store) - game.lily(team, meal).gold.count(:store)
 }

@@ -4,12 +4,3 @@ text { font-family: var(--font-heading); font-weight: 700; text-anchor: middle; 
 .cutaway { fill: #a04a74; stroke: #4a1030; stroke-width: 2; }
 .cutaway-ring { fill: none; stroke: #e592b6; stroke-width: 5.6; stroke-dasharray: 6 1; }
 .cutaway-ring:nth-child(odd) { stroke: #f0a8c6; }
-
-.name-plate rect { fill: #0b0f22; stroke: currentColor; stroke-width: 1.5; }
-.name-plate text { font-size: 19px; fill: currentColor; }
-.backed rect { fill: currentColor; }
-.backed text { fill: #0b0f22; }
-
-@container (width < 40rem) {
-  .name-plate { transform: translateY(-28px) scale(1.5); }
-}

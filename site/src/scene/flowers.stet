@@ -50,7 +50,6 @@ pub view Contenders(game: Game, now: Playhead) {
           if team == game.pick.team { <Cutaway/> } else { <text class="mystery" y="16">"?"</text> }
         </g>
       }
-      <NamePlate team={team} is_backed={team == game.pick.team}/>
     </g>
   }
 }
@@ -76,13 +75,4 @@ view Cutaway() {
   for ring in 1..=6 {
     <ellipse class="cutaway-ring" rx={8 * ring - 3} ry={6.4 * F64(ring) - 3.0}/>
   }
-}
-
-view NamePlate(team: Team, is_backed: Bool) {
-  <g class="name-plate" class.backed={is_backed} style.color={team.color}>
-    <rect x="-66" y="38" width="132" height="27" rx="2"/>
-    <text y="57.5">
-      if is_backed { "★ {team.short_title}" } else { "{team.short_title}" }
-    </text>
-  </g>
 }

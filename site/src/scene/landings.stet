@@ -1,11 +1,10 @@
-// The last flight's signs: what each fresh flower costs, whose beetles are in it, and whose
-// ditched.
+// The last flight's signs: what each fresh flower costs, and whose beetles are in it.
 import ../commentary/call { tiles }
 import ../rules/beat { Beat }
 import ../rules/game { Game }
 import ../rules/lily { Lily, last_leg }
 import ../rules/pond { Team }
-import ./layout { berth, fresh_flowers }
+import ./layout { fresh_flowers }
 
 const chip_width = 30
 
@@ -35,16 +34,6 @@ pub view Landings(game: Game, beat: Beat) {
             <text y="-5.5">{landed(game.lily(team, beat), leg)}</text>
           </g>
         }
-      </g>
-    </g>
-  }
-  for team in Team.all {
-    ditched = game.lily(team, beat).ditched()
-    if ditched == 0 { continue }
-    <g style.color={team.color} transform="translate({berth(team).x} {berth(team).y})">
-      <g class="losses team-{team.name}">
-        <rect class="plate" x="-56" y="-14" width="112" height="26" rx="2"/>
-        <text y="5">"{ditched} ditched"</text>
       </g>
     </g>
   }

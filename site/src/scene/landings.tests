@@ -16,7 +16,7 @@ test "the signs give each flower's cost, and whose beetles land and ditch" with 
 
   skip_to(tab, :full_time)
   expect Team.all.map(team => words(tab, ".leg-1 .team-{team.name}")) == ["2", "", "1", "", "2"]
-  expect Team.all.map(team => words(tab, ".losses.team-{team.name}"))
+  expect Team.all.map(team => words(tab, ".team-{team.name} .losses"))
     == ["", "13 ditched", "7 ditched", "9 ditched", ""]
   expect words(tab, ".caption text") == "7 points | 2 points | 6 points | 5 points | 6 points"
   expect words(tab, ".advice") == "Heats 4, 5 and 6 win here."

@@ -1,21 +1,11 @@
-// The broadcast's graphics: scent, clues, tallies and the winner's laurels.
-import ../rules/beat { Beat }
-import ../rules/clues { Clue }
+// The broadcast's graphics: the scent and the winners' laurels.
 import ../rules/game { Game }
 import ../rules/playhead { Playhead }
 import ../rules/pond { Team }
-import ./geometry { Curve, ease, point, polar }
-import ./layout { berth, halo_center }
-import ./light { ramp }
-import ./mosaic { Mosaic, blade, merged }
+import ./layout { halo_center }
+import ./presence { presence }
 import ./tesserae { Tesserae }
-
-// This is 1 from one beat to another, and fades in and out on either side.
-pub fn presence(now: Playhead, first: Beat, last: Beat) -> F64 {
-  if now.beat.next() == first and now.beat != first { return ease(now.progress, 0.3, 1.0) }
-  if now.beat == last { return 1.0 - ease(now.progress, 0.0, 0.5) }
-  if now.beat.is_before(first) or last.is_before(now.beat) { 0.0 } else { 1.0 }
-}
+import ./wreath { laurel_green, wreath }
 
 // Each flower sends up one wisp for each step of its heat.
 pub view Scent(game: Game, now: Playhead) {
@@ -39,48 +29,6 @@ pub view Scent(game: Game, now: Playhead) {
       }
     </g>
   }
-}
-
-// A figure for each flower: its clue, then its catch, and then its points.
-fn caption(game: Game, team: Team, moment: Beat) -> Text? {
-  if Clue.all.first_where(clue => clue.beat == moment) is some(clue) {
-    return "{clue.reading(game, team)}{clue.unit}"
-  }
-
-  lily = game.lily(team, moment)
-  if moment == :reopening { return lily.guests.size.with_noun("beetle", "beetles") }
-  if moment.is_before(:near_leg) { none } else { lily.points().with_noun("point", "points") }
-}
-
-pub view Captions(game: Game, beat: Beat) {
-  for team in Team.all {
-    words = caption(game, team, beat) else continue
-    <g
-      class="caption"
-      style.color={team.color}
-      transform="translate({berth(team).x} {berth(team).y})"
-    >
-      <g><rect x="-52" y="12" width="104" height="26" rx="2"/><text y="31">{words}</text></g>
-    </g>
-  }
-}
-
-pub const laurel_green = ramp(0x3f9a58, 0x8fe08a, 0xe4ffd8)
-
-// Two branches climb a circle from `start`, with a pair of leaves every `pitch` degrees.
-pub fn wreath(radius: F64, start: F64, pitch: F64, pairs: Int) -> Mosaic {
-  var leaves = List<Mosaic>()
-  for side in [-1.0, 1.0] {
-    for step in 0..pairs {
-      angle = start - pitch * F64(step)
-      for reach in [radius - 19.0, radius + 21.0] {
-        (from, to) = (polar(radius, side * angle), polar(reach, side * (angle - 1.2 * pitch)))
-        leaves.push(blade(Curve { from, bend: from.toward(to, 0.5), to }, 14.0, 2))
-      }
-    }
-  }
-
-  merged(leaves)
 }
 
 // A champion's empty halo is filled with laurel.

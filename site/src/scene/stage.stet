@@ -11,7 +11,8 @@ import ./gilding { Charts, GoldTiles, Sockets }
 import ./landings { Landings }
 import ./layout { full_height, picture_height, width }
 import ./light { light_at }
-import ./overlays { Captions, Laurels, Scent }
+import ./overlays { Laurels, Scent }
+import ./plates { Captions, Losses, NamePlates }
 import ./tile_paths { tiles_of }
 import ./wildlife { Commentators, Heron }
 
@@ -24,7 +25,6 @@ pub view Stage(game: Game, now: Playhead) {
 
   <svg
     class="mosaic"
-    class.last-flight={not now.beat.is_before(:near_leg)}
     viewBox="0 0 {width} {full_height}"
     role="img"
     aria-label="A mosaic of five giant water lilies with gold halos, above charts of where the gold goes"
@@ -37,8 +37,10 @@ pub view Stage(game: Game, now: Playhead) {
       <Sockets pick={game.pick}/>
       <Laurels game={game} now={now}/>
       <Contenders game={game} now={now}/>
+      <NamePlates backed={game.pick.team} beat={now.beat}/>
       <Captions game={game} beat={now.beat}/>
       <Landings game={game} beat={now.beat}/>
+      <Losses game={game} beat={now.beat}/>
       <Beetles game={game} now={now}/>
     </g>
     <GoldTiles game={game} beat={now.beat} tiles={@tiles} is_in_picture={true}/>

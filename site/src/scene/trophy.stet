@@ -6,9 +6,9 @@ import ./flowers { Petals }
 import ./geometry { Curve, mix, point, polar }
 import ./light { Ramp, cast_of, light_at, ramp, rgb }
 import ./mosaic { Mosaic, disc, lay, polygon }
-import ./overlays { laurel_green, wreath }
 import ./petals { look_of, petals_at }
 import ./tesserae { Pieces, Tesserae }
+import ./wreath { laurel_green, wreath }
 
 const silver = ramp(0x56628c, 0xc4cee8, 0xffffff)
 const midnight = ramp(0x0b1238, 0x172a68, 0x2f5298)

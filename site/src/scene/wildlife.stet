@@ -6,7 +6,7 @@ import ./geometry { Curve, point }
 import ./layout { berth, width }
 import ./light { Light, ramp }
 import ./mosaic { Mosaic, blade, disc }
-import ./overlays { presence }
+import ./presence { presence }
 import ./tesserae { Pieces }
 
 const hide = ramp(0x35502c, 0x6c8c48, 0xb4cc88)

@@ -21,7 +21,7 @@
   --petal: #ff8fba;
   --gold: #f5c242;
   --transport-height: 3rem;
-  --ledger-height: 2.4rem;
+  --account-height: 2.4rem;
 
   /* How much of the window's height the stage takes from the story, and the mosaic's shape. */
   --covered: 0px;
@@ -55,7 +55,7 @@ h1, h2, h3 { font-family: var(--font-heading); }
 }
 
 .screen {
-  width: min(100cqw, (100cqh - var(--transport-height) - var(--ledger-height)) * var(--mosaic-ratio));
+  width: min(100cqw, (100cqh - var(--transport-height) - var(--account-height)) * var(--mosaic-ratio));
   container-type: inline-size;
 }
 
@@ -84,8 +84,8 @@ h1, h2, h3 { font-family: var(--font-heading); }
 @media (orientation: portrait) {
   .league {
     --transport-height: 2.6rem;
-    --ledger-height: 1.8rem;
-    --full-stage: calc(100vw / var(--mosaic-ratio) + var(--transport-height) + var(--ledger-height));
+    --account-height: 1.8rem;
+    --full-stage: calc(100vw / var(--mosaic-ratio) + var(--transport-height) + var(--account-height));
     --covered: min(var(--full-stage), clamp(40svh, 100svh - var(--least-booth), 60svh));
   }
 

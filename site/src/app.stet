@@ -2,13 +2,13 @@
 import site
 import ./keyboard
 import ./league
-import ./panels/account { Account }
+import ./panels/account_line { AccountLine }
 import ./panels/feed { Feed }
 import ./panels/report { Report }
 import ./panels/scoreboard { Scoreboard }
 import ./panels/team_sheet { TeamSheet }
 import ./panels/transport { Transport }
-import ./rules/ledger { ledger_at }
+import ./rules/account { account_at }
 import ./scene/stage { Stage }
 import ./scrolling/clock
 import ./scrolling/returning  // Its tasks start with the page.
@@ -23,7 +23,7 @@ view Page() {
       <div class="screen">
         <Transport/>
         <Stage game={league.played} now={clock.now}/>
-        <Account ledger={ledger_at(league.played, clock.reported)}/>
+        <AccountLine account={account_at(league.played, clock.reported)}/>
       </div>
     </div>
     <div class="story">

@@ -1,10 +1,10 @@
 // Each game is shown beside its twins, in which the rivals caught other numbers in the rush.
 // Anything that tells them apart before the reopening has given a catch away.
 import ./commentary/script { call_at }
-import ./panels/account { Account }
+import ./panels/account_line { AccountLine }
+import ./rules/account { account_at }
 import ./rules/beat { Beat }
 import ./rules/game { Game, twins_of }
-import ./rules/ledger { ledger_at }
 import ./rules/picks { every_pick }
 import ./rules/playhead { Playhead }
 import ./rules/pond { Team }
@@ -62,7 +62,7 @@ test "in every game, the account and the charts keep the rivals' catches secret"
   set_time_limit(480s)
   expect_alike(
     secret_beats,
-    (played, moment) => Account.html(ledger_at(played, moment)).into_text(),
+    (played, moment) => AccountLine.html(account_at(played, moment)).into_text(),
   )
   expect_alike(secret_beats, (played, moment) => Charts.html(played, moment).into_text())
 }

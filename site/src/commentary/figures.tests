@@ -43,7 +43,7 @@ fn suspects(played: Game, clue: Clue) -> Facts {
 }
 
 fn out_of_food(played: Game) -> List<Team> {
-  rivals_in(played).filter(team => played.lily(team, :dawn).gold.count(:store) == 0)
+  rivals_in(played).filter(team => played.lily(team, :dawn).gold.count(:halo) == 0)
 }
 
 fn team_sheet_facts(played: Game) -> Facts {
@@ -85,16 +85,16 @@ fn due_from_jacana(played: Game, moment: Beat) -> Facts {
       [own.guests.size].filter(count => count > 0)
         + [60 + pick.roots[Int(pick.team)] - 4 * pick.heat]
     )
-    :midnight => suspects(played, :waterline)
-    :small_hours => suspects(played, :hydrophone)
+    :midnight => suspects(played, :sag)
+    :small_hours => suspects(played, :rustles)
     :chill => Facts {
       numbers: [26],
       teams: Team.all.filter(team => pick.pond.low + played.lily(team, moment).heat < 26),
     }
-    :dawn => just([own.gold.count(:store), own.guests.size])
-    :noon if out_of_food(played).is_empty() => suspects(played, :chewing)
+    :dawn => just([own.gold.count(:halo), own.guests.size])
+    :noon if out_of_food(played).is_empty() => suspects(played, :chews)
     :noon => Facts { teams: out_of_food(played) }
-    :siesta => suspects(played, :heron)
+    :siesta => suspects(played, :stare)
     :pollen => just([own.guests.size, own.gold.eaten()])
     :near_leg | :middle_leg | :far_leg => leg_facts(played, moment)
     :full_time => top_scorers(played, moment)
@@ -106,7 +106,7 @@ fn due_from_caiman(played: Game, moment: Beat) -> Facts {
   own = played.lily(pick.team, moment)
   match moment {
     :afternoon if pick.roots == [0; 5] => just([60])
-    :afternoon => just([60, own.gold.count(:store)])
+    :afternoon => just([60, own.gold.count(:halo)])
     :sunset => Facts { numbers: [pick.heat], teams: [pick.team] }
     :first_wave | :second_wave | :third_wave => just([own.guests.size, own.gold.count(:burned)])
     :rush | :reopening => just([own.guests.size])
@@ -169,7 +169,7 @@ test "in every game, a lead is called as shared, kept or taken just when it is" 
 test "in every game, what's said of hunger and cold is so" {
   for pick in every_pick() {
     played = Game(pick)
-    is_bare = played.lily(pick.team, :dawn).gold.count(:store) == 0
+    is_bare = played.lily(pick.team, :dawn).gold.count(:halo) == 0
     expect call_at(played, :dawn).headline.contains("BARE") == is_bare
     expect call_at(played, :noon).headline.contains("STILL CHEWING")
       == out_of_food(played).is_empty()

@@ -23,7 +23,7 @@ pub fn lock(game: Game) -> Call {
 
 pub fn supper(game: Game) -> Call {
   (pond, own) = (game.pick.pond, game.lily(game.pick.team, :lock))
-  larder = tiles(own.gold.count(:store))
+  larder = tiles(own.gold.count(:halo))
   Call {
     headline: "Inside your flower",
     jacana: if own.guests.is_empty() {
@@ -36,8 +36,8 @@ pub fn supper(game: Game) -> Call {
   }
 }
 
-pub fn waterline(game: Game) -> Call {
-  lowest = suspects(game, :waterline)
+pub fn sag(game: Game) -> Call {
+  lowest = suspects(game, :sag)
   Call {
     headline: "Is that a sag?",
     jacana: "{names(lowest.teams)} are riding {lowest.figure} mm low in the water. That has to be beetles, doesn't it?",
@@ -46,9 +46,9 @@ pub fn waterline(game: Game) -> Call {
   }
 }
 
-pub fn hydrophone(game: Game) -> Call {
-  loudest = suspects(game, :hydrophone)
-  agrees = loudest.teams == suspects(game, :waterline).teams
+pub fn rustles(game: Game) -> Call {
+  loudest = suspects(game, :rustles)
+  agrees = loudest.teams == suspects(game, :sag).teams
   Call {
     headline: "Rustling! We have rustling!",
     jacana: "The hydrophone has {loudest.figure} rustles a minute from {names(loudest.teams)}! "
@@ -74,7 +74,7 @@ pub fn thermometer(game: Game) -> Call {
 
 pub fn breakfast(game: Game) -> Call {
   own = game.lily(game.pick.team, :dawn)
-  left = own.gold.count(:store)
+  left = own.gold.count(:halo)
   bellies = List.filled_by(own.guests.size, seat => own.gold.count(:belly(seat)))
   Call {
     headline: if left == 0 {
@@ -92,8 +92,8 @@ pub fn breakfast(game: Game) -> Call {
   }
 }
 
-pub fn chewing(game: Game) -> Call {
-  silent = rivals(game).filter(team => Clue.chewing.reading(game, team) == 0)
+pub fn chews(game: Game) -> Call {
+  silent = rivals(game).filter(team => Clue.chews.reading(game, team) == 0)
   if not silent.is_empty() {
     return Call {
       headline: "The chewing has STOPPED!",
@@ -103,7 +103,7 @@ pub fn chewing(game: Game) -> Call {
     }
   }
 
-  loudest = suspects(game, :chewing)
+  loudest = suspects(game, :chews)
   Call {
     headline: "Every rival is STILL CHEWING!",
     jacana: "{loudest.figure} chews a minute from {names(loudest.teams)}! WHERE are they PUTTING it?",
@@ -112,8 +112,8 @@ pub fn chewing(game: Game) -> Call {
   }
 }
 
-pub fn heron(game: Game) -> Call {
-  watched = suspects(game, :heron)
+pub fn stare(game: Game) -> Call {
+  watched = suspects(game, :stare)
   Call {
     headline: "THE HERON KNOWS SOMETHING!",
     jacana: "A HERON just stared at {names(watched.teams)} for {watched.figure} SECONDS! TEAR UP THE TABLE!",

@@ -20,12 +20,12 @@ pub fn call_at(game: Game, beat: Beat) -> Call {
     :rush => dusk.rush(game)
     :lock => lock_in.lock(game)
     :supper => lock_in.supper(game)
-    :midnight => lock_in.waterline(game)
-    :small_hours => lock_in.hydrophone(game)
+    :midnight => lock_in.sag(game)
+    :small_hours => lock_in.rustles(game)
     :chill => lock_in.thermometer(game)
     :dawn => lock_in.breakfast(game)
-    :noon => lock_in.chewing(game)
-    :siesta => lock_in.heron(game)
+    :noon => lock_in.chews(game)
+    :siesta => lock_in.stare(game)
     :pollen => lock_in.pollen(game)
     :reopening => flight.count(game)
     :take_off => flight.take_off(game)
@@ -70,12 +70,12 @@ pub proof fn commentary_keeps_the_secret(one: Game, other: Game, beat: Beat) {
       prove lock_in.lock(one) == lock_in.lock(other)
     }
     :supper => { prove lock_in.supper(one) == lock_in.supper(other) }
-    :midnight => { prove lock_in.waterline(one) == lock_in.waterline(other) }
-    :small_hours => { prove lock_in.hydrophone(one) == lock_in.hydrophone(other) }
+    :midnight => { prove lock_in.sag(one) == lock_in.sag(other) }
+    :small_hours => { prove lock_in.rustles(one) == lock_in.rustles(other) }
     :chill => { prove lock_in.thermometer(one) == lock_in.thermometer(other) }
     :dawn => { prove lock_in.breakfast(one) == lock_in.breakfast(other) }
-    :noon => { prove lock_in.chewing(one) == lock_in.chewing(other) }
-    :siesta => { prove lock_in.heron(one) == lock_in.heron(other) }
+    :noon => { prove lock_in.chews(one) == lock_in.chews(other) }
+    :siesta => { prove lock_in.stare(one) == lock_in.stare(other) }
     else => { prove lock_in.pollen(one) == lock_in.pollen(other) }
   }
 }

@@ -94,7 +94,7 @@ test "in every game, the rivals under suspicion are just those with the highest 
   for pick in every_pick() {
     played = Game(pick)
     rivals = Team.all.filter(team => team != pick.team)
-    for clue in [Clue.waterline, Clue.hydrophone, Clue.heron] {
+    for clue in [Clue.sag, Clue.rustles, Clue.stare] {
       words = call_at(played, clue.beat).jacana
       for team in rivals {
         reading = clue.reading(played, team)

@@ -35,11 +35,11 @@ pub fn crowning(champions: [Team]) -> Text {
 
 pub fn summary(game: Game) -> Text {
   own = game.lily(game.pick.team, :full_time)
-  (shivered, spare) = (own.gold.count(:shivered), own.gold.count(:spare))
+  (shivered, left_over) = (own.gold.count(:shivered), own.gold.count(:left_over))
   var text = "You locked in {beetles(own.guests.size)}, and {own.points()} reached a white flower."
   if own.ditched() > 0 { text.add(" {own.ditched()} ran out of fuel and swam home.") }
   if shivered > 0 { text.add(" The cold took {tiles(shivered)}.") }
-  if spare > 0 { text.add(" You had {tiles(spare)} left over.") }
+  if left_over > 0 { text.add(" You had {tiles(left_over)} left over.") }
   text
 }
 

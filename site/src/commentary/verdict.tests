@@ -24,7 +24,7 @@ test "in every game, the report names the winners and gives the backed lily's fi
     }
 
     own = played.lily(pick.team, :full_time)
-    losses = [own.guests.size - own.points(), own.gold.count(:shivered), own.gold.count(:spare)]
+    losses = [own.guests.size - own.points(), own.gold.count(:shivered), own.gold.count(:left_over)]
     expect numbers_in(summary(played))
       == [own.guests.size, own.points()] + losses.filter(count => count > 0)
   }

@@ -136,11 +136,11 @@ fn due_detail(played: Game, team: Team, moment: Beat) -> (Text, Text) {
     :second_wave => ("Burned", "{2 * heat}")
     :third_wave => ("Burned", "{3 * heat}")
     :rush | :lock | :supper => ("Burned", "{4 * heat}")
-    :midnight => ("Sag", "{Clue.waterline.reading(played, team)} mm")
-    :small_hours => ("Rustles", "{Clue.hydrophone.reading(played, team)}/min")
+    :midnight => ("Sag", "{Clue.sag.reading(played, team)} mm")
+    :small_hours => ("Rustles", "{Clue.rustles.reading(played, team)}/min")
     :chill | :dawn => ("Inside", "{played.pick.pond.low + heat}°C")
-    :noon => ("Chews", "{Clue.chewing.reading(played, team)}/min")
-    :siesta | :pollen => ("Stare", "{Clue.heron.reading(played, team)} s")
+    :noon => ("Chews", "{Clue.chews.reading(played, team)}/min")
+    :siesta | :pollen => ("Stare", "{Clue.stare.reading(played, team)} s")
     :reopening | :take_off => ("Fuel", "{host.gold.eaten()}")
     :near_leg | :middle_leg | :far_leg | :full_time => ("Ditched", "{host.ditched()}")
   }

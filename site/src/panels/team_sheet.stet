@@ -128,7 +128,7 @@ view Conditions(pond: Pond) {
   <dl>
     <div><dt>"Beetles"</dt><dd>{pond.swarm}</dd></div>
     <div><dt>"Night low"</dt><dd>"{pond.low}°C"</dd></div>
-    <div><dt>"Scent"</dt><dd>"×{pond.carry}"</dd></div>
+    <div><dt>"Scent"</dt><dd>"×{pond.scent}"</dd></div>
     <div><dt>"Each flight"</dt><dd>"{pond.fare(0)}–{pond.fare(2)} tiles"</dd></div>
   </dl>
 }
@@ -163,7 +163,7 @@ view HeatChoice(pick: Pick, legend: Str) {
     />
     <p class="budget">
       <span class="burn"><b>{tiles(energy.count(:burned))}</b>" for warmth and scent"</span>
-      <span class="food"><b>{energy.count(:store)}</b>" for food"</span>
+      <span class="food"><b>{energy.count(:halo)}</b>" for food"</span>
     </p>
     <p class="comfort">
       "{pick.pond.degrees_inside(pick.heat)}°C inside, so "

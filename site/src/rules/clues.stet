@@ -7,29 +7,29 @@ import ./pond { Team }
 import ./secrets { are_catches_secret }
 
 pub table Clue | beat: Beat   | title: Str | unit: Str {
-  waterline    | :midnight    | "Sag"      | " mm"
-  hydrophone   | :small_hours | "Rustles"  | "/min"
+  sag          | :midnight    | "Sag"      | " mm"
+  rustles      | :small_hours | "Rustles"  | "/min"
   thermometer  | :chill       | "Inside"   | "°C"
-  chewing      | :noon        | "Chews"    | "/min"
-  heron        | :siesta      | "Stare"    | " s"
+  chews        | :noon        | "Chews"    | "/min"
+  stare        | :siesta      | "Stare"    | " s"
 }
 
 pub fn Clue.reading(self, game: Game, team: Team) -> Int {
   lily = game.lily(team, @beat)
   var noise = random.new(Int(game.pick.pond) * 100 + Int(team) * 10 + Int(self))
   match self {
-    :waterline => 2 * lily.guests.size + noise.below(7)
-    :hydrophone => 6 * lily.guests.size + noise.below(30)
+    :sag => 2 * lily.guests.size + noise.below(7)
+    :rustles => 6 * lily.guests.size + noise.below(30)
     :thermometer => game.pick.pond.degrees_inside(lily.heat)
-    :chewing => tiles_served(game, team, @beat) * (8 + noise.below(5))
-    :heron => lily.guests.size + 2 + noise.below(20)
+    :chews => tiles_served(game, team, @beat) * (8 + noise.below(5))
+    :stare => lily.guests.size + 2 + noise.below(20)
   }
 }
 
 pub fn Clue.reading_text(self, game: Game, team: Team) -> Text { "{@reading(game, team)}{@unit}" }
 
 fn tiles_served(game: Game, team: Team, meal: Beat) -> Int {
-  game.lily(team, meal.previous()).gold.count(:store) - game.lily(team, meal).gold.count(:store)
+  game.lily(team, meal.previous()).gold.count(:halo) - game.lily(team, meal).gold.count(:halo)
 }
 
 // Clues stop mattering once the count is revealed.

@@ -3,15 +3,15 @@ import ./picks { every_pick }
 
 test "a clue isn't known before its hour, or after the count" {
   expect latest_clue(:supper) is none and latest_clue(:reopening) is none
-  expect latest_clue(:midnight) == :waterline and latest_clue(:dawn) == :thermometer
+  expect latest_clue(:midnight) == :sag and latest_clue(:dawn) == :thermometer
 }
 
 test "the readings follow what's inside" {
   played = Game(Pick { pond: :mirror, team: :real, heat: 5 })
 
   // Dynamo has 17 guests at heat 10, and Padfield 6 at heat 2.
-  expect 34 <= Clue.waterline.reading(played, :dynamo) <= 40
-  expect 36 <= Clue.hydrophone.reading(played, :padfield) <= 65
+  expect 34 <= Clue.sag.reading(played, :dynamo) <= 40
+  expect 36 <= Clue.rustles.reading(played, :padfield) <= 65
   expect Clue.thermometer.reading(played, :padfield) == 25
 }
 
@@ -19,9 +19,9 @@ test "silence at noon always means an empty larder, unless the player drew nobod
   for pick in every_pick() {
     played = Game(pick)
     for team in Team.all {
-      is_empty = played.lily(team, :dawn).gold.count(:store) == 0
+      is_empty = played.lily(team, :dawn).gold.count(:halo) == 0
       is_deserted = team == pick.team and played.lily(team, :dawn).guests.is_empty()
-      expect (Clue.chewing.reading(played, team) == 0) == (is_empty or is_deserted)
+      expect (Clue.chews.reading(played, team) == 0) == (is_empty or is_deserted)
     }
   }
 }
@@ -31,12 +31,12 @@ test "in every game, each reading is within its error of what's inside" {
     played = Game(pick)
     for team in Team.all {
       guests = played.lily(team, :lock).guests.size
-      eating = min(guests, played.lily(team, :dawn).gold.count(:store))
-      expect 0 <= Clue.waterline.reading(played, team) - 2 * guests <= 6
-      expect 0 <= Clue.hydrophone.reading(played, team) - 6 * guests <= 29
+      eating = min(guests, played.lily(team, :dawn).gold.count(:halo))
+      expect 0 <= Clue.sag.reading(played, team) - 2 * guests <= 6
+      expect 0 <= Clue.rustles.reading(played, team) - 6 * guests <= 29
       expect Clue.thermometer.reading(played, team) == pick.pond.low + pick.heat_of(team)
-      expect 8 * eating <= Clue.chewing.reading(played, team) <= 12 * eating
-      expect 2 <= Clue.heron.reading(played, team) - guests <= 21
+      expect 8 * eating <= Clue.chews.reading(played, team) <= 12 * eating
+      expect 2 <= Clue.stare.reading(played, team) - guests <= 21
     }
   }
 }

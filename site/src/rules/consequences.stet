@@ -15,7 +15,7 @@ pub proof fn follows_timetable(game: Game, team: Team, beat: Beat) {
 // A lily starts with 60 tiles and its roots, all in its halo, and has that many at every beat.
 pub proof fn keeps_its_tiles(game: Game, team: Team, beat: Beat) {
   claim game.pick.halo_of(team) == 60 + game.pick.roots[Int(team)] <= 66
-  claim game.lily(team, :afternoon).gold.count(:store) == game.pick.halo_of(team)
+  claim game.lily(team, :afternoon).gold.count(:halo) == game.pick.halo_of(team)
   claim game.lily(team, beat).gold.places.size == game.pick.halo_of(team)
 }
 
@@ -30,7 +30,7 @@ pub proof fn only_burns_at_dusk(game: Game, team: Team, beat: Beat) {
   claim every pile: Pile {
     game.lily(team, beat).gold.count(pile) == match pile {
       :burned => burned
-      :store => game.pick.halo_of(team) - burned
+      :halo => game.pick.halo_of(team) - burned
       else => 0
     }
   }

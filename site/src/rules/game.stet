@@ -117,7 +117,7 @@ pub fn Game.banked(self, team: Team) -> Roots {
   claim result == rulebook.banked(self, team)
 
   if not @pick.is_in_season or @pick.pond.is_last() { return 0 }
-  min(max_roots, @lily(team, Beat.full_time.previous()).gold.count(:store))
+  min(max_roots, @lily(team, Beat.full_time.previous()).gold.count(:halo))
 }
 
 pub type Outcome = won | drew | lost

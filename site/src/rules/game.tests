@@ -57,10 +57,10 @@ test "a packed house left underfed loses on the last flight" {
 
 test "all 66 tiles of the largest halo can be used, or left over" {
   game = Game(Pick { pond: :whisper, team: :inter, heat: 0, roots: [6, 6, 0, 0, 0] })
-  expect game.lily(:inter, :full_time).gold.count(:spare) == 66
+  expect game.lily(:inter, :full_time).gold.count(:left_over) == 66
 
   packed = game.lily(:dynamo, :pollen).gold
-  expect (packed.count(:store), packed.count(:burned), packed.eaten()) == (0, 32, 34)
+  expect (packed.count(:halo), packed.count(:burned), packed.eaten()) == (0, 32, 34)
 }
 
 // Games that go like the pick's own, except that one rival takes all that the four caught in the

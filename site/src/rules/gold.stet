@@ -7,9 +7,9 @@ pub const max_roots = 6
 // The tiles that a lily banks in one round of a season, which join its halo for the next.
 pub type Roots = Int where 0 <= it <= max_roots
 
-// A lily starts with everything in its store. Each guest has a belly, and the other piles are where
+// A lily starts with everything in its halo. Each guest has a belly, and the other piles are where
 // energy ends up.
-pub type Pile = store | belly(seat: Int) | burned | shivered | flown | spare
+pub type Pile = halo | belly(seat: Int) | burned | shivered | flown | left_over
 
 // Slot 0 is the bottom of a pile.
 pub data Place { pile: Pile, slot: Int }
@@ -32,12 +32,12 @@ fn height(places: [Place], pile: Pile) -> Int { places.count(place => place.pile
 
 pub fn Gold.new(roots: Roots) -> Gold {
   claim result.roots == roots
-  claim every place in result.places { place.pile == :store }
+  claim every place in result.places { place.pile == :halo }
   claim every pile: Pile {
-    result.count(pile) == (if pile == :store { 60 + roots } else { 0 })
+    result.count(pile) == (if pile == :halo { 60 + roots } else { 0 })
   }
 
-  Gold { roots, places: List.filled_by(usual_halo + roots, slot => Place { pile: :store, slot }) }
+  Gold { roots, places: List.filled_by(usual_halo + roots, slot => Place { pile: :halo, slot }) }
 }
 
 pub fn Gold.count(self, pile: Pile) -> Int { height(@places, pile) }
@@ -59,7 +59,7 @@ fn Gold.move_one(edit self, from: Pile, to: Pile) {
 // Moves `amount` tiles, or as many as the pile has. Energy only flows one way, so no tile goes back
 // to the halo, passes between beetles or leaves a chart.
 pub fn Gold.move(edit self, amount: Int, from: Pile, to: Pile) {
-  proved require to != :store and (from == :store or (from is :belly(_) and to is not :belly(_)))
+  proved require to != :halo and (from == :halo or (from is :belly(_) and to is not :belly(_)))
   claim @roots == old @roots and only_moved(old @places, @places, from, to)
   claim is_transfer(old self, self, min(max(amount, 0), old @count(from)), from, to)
 
@@ -86,11 +86,11 @@ spec fn only_moved(before: [Place], after: [Place], from: Pile, to: Pile) -> Boo
 }
 
 pub proof fn every_tile_is_counted_once(gold: Gold) {
-  claim gold.count(:store)
+  claim gold.count(:halo)
       + gold.eaten()
       + gold.count(:burned)
       + gold.count(:shivered)
       + gold.count(:flown)
-      + gold.count(:spare)
+      + gold.count(:left_over)
     == 60 + gold.roots
 }

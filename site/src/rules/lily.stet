@@ -104,7 +104,7 @@ pub fn Lily.play(edit self, event: Event) {
 }
 
 fn Lily.lure(edit self, arrivals: Int) {
-  @gold.move(@heat, :store, :burned)
+  @gold.move(@heat, :halo, :burned)
   for _ in 0..arrivals { @guests.push(:inside) }
 }
 
@@ -113,14 +113,14 @@ fn Lily.feed(edit self) {
   claim rulebook.is_meal(old self, self)
 
   for seat in 0..@guests.size {
-    invariant rulebook.has_served(old self, self, min(seat, old @gold.count(:store)))
+    invariant rulebook.has_served(old self, self, min(seat, old @gold.count(:halo)))
 
-    @gold.move(1, :store, :belly(seat))
+    @gold.move(1, :halo, :belly(seat))
   }
 }
 
 fn Lily.take_from_bellies(edit self, amount: Int, to: Pile) {
-  proved require to is :shivered | :spare
+  proved require to is :shivered | :left_over
   claim rulebook.have_paid(old self, self, @guests.size, :everyone, amount, to)
 
   for seat in 0..@guests.size {
@@ -164,6 +164,6 @@ fn Lily.fly(edit self, leg: Int, cost: Int) {
 }
 
 fn Lily.finish(edit self) {
-  @gold.move(@gold.places.size, :store, :spare)
-  @take_from_bellies(@gold.places.size, :spare)
+  @gold.move(@gold.places.size, :halo, :left_over)
+  @take_from_bellies(@gold.places.size, :left_over)
 }

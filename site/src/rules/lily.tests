@@ -15,15 +15,15 @@ test "a flower won't reopen before it has dusted its guests" {
   expect after(3, [:open, :lure(2), :shut, :reopen]).bloom == :shut
 }
 
-test "when the store runs out, the last to arrive go hungry" {
+test "when the halo runs out, the last to arrive go hungry" {
   lily = after(10, [:open, :lure(20), :shut, :feed, :feed, :feed])
-  expect (lily.gold.count(:burned), lily.gold.count(:store)) == (10, 0)
+  expect (lily.gold.count(:burned), lily.gold.count(:halo)) == (10, 0)
   expect (lily.gold.count(:belly(9)), lily.gold.count(:belly(10))) == (3, 2)
 }
 
 test "guests can only shiver away what they've eaten" {
   lily = after(0, [:open, :lure(4), :shut, :feed, :feed, :chill(3)])
-  expect (lily.gold.count(:shivered), lily.gold.count(:store)) == (8, 52)
+  expect (lily.gold.count(:shivered), lily.gold.count(:halo)) == (8, 52)
 }
 
 test "guests are worth nothing until they reach a white flower" {
@@ -34,5 +34,6 @@ test "guests are worth nothing until they reach a white flower" {
   expect (lily.points(), lily.ditched(), lily.flying()) == (2, 1, 0)
 
   lily.play(:finish)
-  expect (lily.gold.count(:burned), lily.gold.count(:flown), lily.gold.count(:spare)) == (1, 5, 54)
+  expect (lily.gold.count(:burned), lily.gold.count(:flown), lily.gold.count(:left_over))
+    == (1, 5, 54)
 }

@@ -126,11 +126,11 @@ fn counters_of(real: Lily) -> Flower {
       fate: real.guests[seat],
       belly: real.gold.count(:belly(seat)),
     }),
-    halo: real.gold.count(:store),
+    halo: real.gold.count(:halo),
     burned: real.gold.count(:burned),
     shivered: real.gold.count(:shivered),
     flown: real.gold.count(:flown),
-    left_over: real.gold.count(:spare),
+    left_over: real.gold.count(:left_over),
   }
 }
 

@@ -13,10 +13,11 @@ pub table Team | title: Str           | short_title: Str | color: Literal {
   padfield     | "Padfield Wednesday" | "Padfield"       | "#e4e7f2"
 }
 
-// `swarm` is how many beetles come, and `low` is the coldest that the air gets. `carry` is how much
+// `swarm` is how many beetles come, and `low` is the coldest that the air gets. `scent` is how much
 // appeal each step of heat adds, and `crossing` is what the first leg of the last flight costs.
-// `usual_heats` has the setting that each team plays unless someone backs it.
-pub table Pond | title: Str | swarm: Int | low: Int | carry: Int | crossing: Int
+// `usual_heats` has the setting that each team plays unless someone backs it. A pond's name here is
+// its name in the address.
+pub table Pond | title: Str | swarm: Int | low: Int | scent: Int | crossing: Int
     | usual_heats: [Heat; 5] {
   mirror   | "Mirror Lagoon"   | 55 | 23 | 3 | 2 | [4, 10, 7, 8, 2]
   frost    | "Cold Snap Reach" | 33 | 18 | 3 | 2 | [3, 10, 5, 9, 2]

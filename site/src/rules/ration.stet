@@ -31,7 +31,7 @@ pub fn ration_at(game: Game, team: Team, beat: Beat) -> Ration {
   guests = lily.guests.size
   if guests == 0 { return :no_guests }
   appetite = guests * meals.count(meal => beat.is_before(meal))
-  food = lily.gold.eaten() + min(lily.gold.count(:store), appetite)
+  food = lily.gold.eaten() + min(lily.gold.count(:halo), appetite)
   :tenths(10 * food / guests)
 }
 

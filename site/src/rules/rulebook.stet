@@ -32,7 +32,7 @@ pub spec fn bloom_at(moment: Beat) -> Bloom {
 
 pub spec fn is_fresh(host: Lily) -> Bool {
   host.guests.is_empty() and every pile: Pile {
-    host.gold.count(pile) == (if pile == :store { 60 + host.gold.roots } else { 0 })
+    host.gold.count(pile) == (if pile == :halo { 60 + host.gold.roots } else { 0 })
   }
 }
 
@@ -46,18 +46,18 @@ spec fn gain(before: Lily, after: Lily, pile: Pile) -> Int {
 
 // A lily burns as many tiles as its heat, or all that it has.
 pub spec fn is_burn(before: Lily, after: Lily) -> Bool {
-  is_transfer(before.gold, after.gold, min(before.heat, before.gold.count(:store)), :store, :burned)
+  is_transfer(before.gold, after.gold, min(before.heat, before.gold.count(:halo)), :halo, :burned)
 }
 
 // Each guest gets one tile, in the order that they arrived, while the tiles last.
 pub spec fn is_meal(before: Lily, after: Lily) -> Bool {
-  has_served(before, after, min(before.guests.size, before.gold.count(:store)))
+  has_served(before, after, min(before.guests.size, before.gold.count(:halo)))
 }
 
 pub spec fn has_served(before: Lily, after: Lily, served: Int) -> Bool {
   after.guests == before.guests and every pile: Pile {
     gain(before, after, pile) == match pile {
-      :store => -served
+      :halo => -served
       :belly(seat) if 0 <= seat < served => 1
       else => 0
     }
@@ -123,16 +123,16 @@ pub spec fn has_flown(before: Guest, after: Guest, seat: Int, can_pay: Bool, leg
 pub spec fn is_finish(before: Lily, after: Lily) -> Bool {
   after.guests == before.guests and every pile: Pile {
     match pile {
-      :store | :belly(_) => after.gold.count(pile) == 0
+      :halo | :belly(_) => after.gold.count(pile) == 0
       :burned | :shivered | :flown => gain(before, after, pile) == 0
-      :spare => true
+      :left_over => true
     }
   }
 }
 
 // Up to 6 of the tiles that are still in the halo, in each of a season's first four rounds.
 pub spec fn banked(played: Game, team: Team) -> Int {
-  in_halo = played.lily(team, :far_leg).gold.count(:store)
+  in_halo = played.lily(team, :far_leg).gold.count(:halo)
   if played.pick.is_in_season and Int(played.pick.pond) < 4 { min(in_halo, 6) } else { 0 }
 }
 
@@ -144,7 +144,7 @@ pub spec fn food(played: Game, team: Team, moment: Beat) -> Int {
     time => moment.minutes() < time
   )
   host.gold.places.count(place => place.pile is :belly(_))
-    + min(host.gold.count(:store), host.guests.size * meals_to_come)
+    + min(host.gold.count(:halo), host.guests.size * meals_to_come)
 }
 
 pub spec fn is_still(before: Lily, after: Lily) -> Bool {
@@ -201,7 +201,7 @@ pub spec fn appeal(pick: Pick, is_from_right: Bool, host: Team) -> Int {
 
   claim result > 0
 
-  4 + pick.heat_of(host) * pick.pond.carry + (if is_from_right { Int(host) } else { 4 - Int(host) })
+  4 + pick.heat_of(host) * pick.pond.scent + (if is_from_right { Int(host) } else { 4 - Int(host) })
 }
 
 // A rival's catch is secret after the count at 20:00, until 18:30 on the next day.

@@ -13,7 +13,7 @@ fn listed(entries: [Entry]) -> Text {
 }
 
 fn halos(played: Game) -> List<Int> {
-  Team.all.map(team => played.lily(team, :afternoon).gold.count(:store))
+  Team.all.map(team => played.lily(team, :afternoon).gold.count(:halo))
 }
 
 fn banks(played: Game) -> List<Int> { Team.all.map(team => Int(played.banked(team))) }
@@ -22,8 +22,8 @@ test "a lily banks up to six from its halo, and nothing from its beetles" {
   first = round_of(:real, [5])
   expect first.pick.pond == :mirror and first.pick.challenger is none
   expect scores_of(first) == [7, 1, 10, 5, 6] and banks(first) == [2, 0, 0, 0, 6]
-  expect first.lily(:real, :full_time).gold.count(:spare) == 11
-  expect first.lily(:padfield, :far_leg).gold.count(:store) == 16
+  expect first.lily(:real, :full_time).gold.count(:left_over) == 11
+  expect first.lily(:padfield, :far_leg).gold.count(:halo) == 16
   expect halos(round_of(:real, [5, 8])) == [62, 60, 60, 60, 66]
 }
 
@@ -31,7 +31,7 @@ test "a single night banks nothing, and nor does the last round" {
   expect banks(Game(Pick { pond: :mirror, team: :real, heat: 5 })) == [0; 5]
 
   last = round_of(:real, [5, 8, 2, 9, 4])
-  expect last.lily(:padfield, :far_leg).gold.count(:store) > 0 and banks(last) == [0; 5]
+  expect last.lily(:padfield, :far_leg).gold.count(:halo) > 0 and banks(last) == [0; 5]
 }
 
 test "the challenger takes the lower of two best heats, wherever the player's is set" {

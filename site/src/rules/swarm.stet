@@ -89,5 +89,5 @@ fn appeal(pick: Pick, is_from_right: Bool, team: Team) -> Int {
   claim result == rulebook.appeal(pick, is_from_right, team)
 
   nearness = if is_from_right { Int(team) } else { Team.all.size - 1 - Int(team) }
-  least_appeal + nearness + pick.heat_of(team) * pick.pond.carry
+  least_appeal + nearness + pick.heat_of(team) * pick.pond.scent
 }

@@ -1,7 +1,7 @@
 // Draws the gold, the sockets that it leaves behind, and the charts that it stacks into.
+import ../rules/account { visible_gold }
 import ../rules/beat { Beat }
 import ../rules/game { Game, Pick }
-import ../rules/ledger { visible_gold }
 import ../rules/pond { Team }
 import ../rules/secrets { is_shivering_secret, is_shut_rival }
 import ./geometry { polar }
@@ -40,7 +40,7 @@ pub view GoldTiles(game: Game, beat: Beat, tiles: [List<Tile>], is_in_picture: B
 // The halo's tiles reach the chart before the beetles' do, so the banked ones are at the bottom.
 fn is_banked_tile(game: Game, beat: Beat, team: Team, number: Int) -> Bool {
   place = visible_gold(game, team, beat).places[number]
-  place.pile == :spare and place.slot < game.banked(team)
+  place.pile == :left_over and place.slot < game.banked(team)
 }
 
 view GoldTile(tile: Tile, shade: Int, is_kindling: Bool, is_banked: Bool) {
@@ -78,7 +78,8 @@ fn socket_outline(tile: Tile) -> Text {
 pub view Charts(game: Game, beat: Beat) {
   <rect class="wall" x="-2" y={picture_height} width={width + 4.0} height={full_height}/>
   for chart in Chart.all {
-    has_key = chart == :spare and beat == :full_time and Team.all.any(team => game.banked(team) > 0)
+    has_key =
+      chart == :left_over and beat == :full_time and Team.all.any(team => game.banked(team) > 0)
     <g class="chart-{chart.name}" class.keyed={has_key}>
       for team in Team.all {
         count = visible_gold(game, team, beat).count(chart.pile)

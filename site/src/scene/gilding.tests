@@ -1,11 +1,11 @@
 // These read the markup that the views draw, so they go by where a tile lands and not by its pile.
-import ../rules/ledger { ledger_at }
+import ../rules/account { account_at }
+import ../rules/gold
 import ../rules/picks { every_pick }
 import ../rules/playhead { Playhead }
 import ./camera { camera_at }
 import ./geometry { Point, point }
 import ./tile_paths { tiles_of }
-import ../rules/gold
 
 fn between(markup: Str, opening: Str, closing: Str) -> List<Text> {
   markup.split_text(opening).list()[1..].map(piece => "{piece.cut_text(closing).0}")
@@ -36,7 +36,7 @@ fn due_label(played: Game, moment: Beat, team: Team, pile: gold.Pile) -> Text {
   }
 }
 
-const charted_piles: List<gold.Pile> = [:burned, :shivered, :flown, :spare]
+const charted_piles: List<gold.Pile> = [:burned, :shivered, :flown, :left_over]
 const chart_titles: List<Text> = ["Burned as heat", "Shivered away", "Spent in flight", "Left over"]
 
 fn texts_of(markup: Str, class: Str) -> List<Text> {
@@ -65,7 +65,7 @@ fn expect_true_charts(played: Game, moment: Beat) {
     }
   }
 
-  account = ledger_at(played, moment)
+  account = account_at(played, moment)
   expect charted.sum(tiles => tiles.size) == account.charted
   expect drawn_tiles(played, moment, true).sum(tiles => tiles.size)
     == 300 + played.pick.roots.sum() - account.charted
@@ -88,7 +88,7 @@ test "in every game, the tiles marked as banked are as many as were, and came fr
       numbers = List.filled_by(before.size, number => number)
       marked = numbers.filter(number => is_banked_tile(played, :full_time, team, number))
       expect marked.size == played.banked(team)
-        and marked.all(number => before[number].pile == :store)
+        and marked.all(number => before[number].pile == :halo)
       expect not numbers.any(number => is_banked_tile(played, :far_leg, team, number))
     }
   }

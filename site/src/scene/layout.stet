@@ -39,7 +39,7 @@ pub table Chart | pile: Pile | title: Str {
   burned        | :burned    | "Burned as heat"
   shivered      | :shivered  | "Shivered away"
   flown         | :flown     | "Spent in flight"
-  spare         | :spare     | "Left over"
+  left_over     | :left_over | "Left over"
 }
 
 pub fn Chart.center(self) -> F64 { chart_width * (F64(Int(self)) + 0.5) }

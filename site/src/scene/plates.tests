@@ -3,11 +3,11 @@ import ../rules/picks { every_pick }
 
 fn due_figure(played: Game, team: Team, moment: Beat) -> Int? {
   match moment {
-    :midnight => Clue.waterline.reading(played, team)
-    :small_hours => Clue.hydrophone.reading(played, team)
+    :midnight => Clue.sag.reading(played, team)
+    :small_hours => Clue.rustles.reading(played, team)
     :chill => Clue.thermometer.reading(played, team)
-    :noon => Clue.chewing.reading(played, team)
-    :siesta => Clue.heron.reading(played, team)
+    :noon => Clue.chews.reading(played, team)
+    :siesta => Clue.stare.reading(played, team)
     :reopening => played.lily(team, :lock).guests.size
     :near_leg | :middle_leg | :far_leg | :full_time => played.lily(team, moment).points()
     else => none

@@ -68,7 +68,7 @@ test "the charts and the account say where the gold has gone" {
   skip_to(tab, :full_time)
   expect words(tab, ".chart-shivered .count") == "0 | 0 | 0 | 0 | 6"
   expect words(tab, ".chart-flown .count") == "20 | 20 | 29 | 28 | 18"
-  expect words(tab, ".chart-spare .count") == "24 | 0 | 11 | 0 | 28"
+  expect words(tab, ".chart-left_over .count") == "24 | 0 | 11 | 0 | 28"
 }
 
 test "each stack is made of as many of its team's tiles as its label says" {
@@ -129,7 +129,7 @@ test "all 66 of a lily's tiles fit in the Left over chart, with the banked ones 
   expect per_team(tab, " .beetle")[0] == 0 and per_team(tab, " .banked")[0] == 6
 
   (wall, plinth) =
-    (tab.bounding_box(css(".wall")), tab.bounding_boxes(css(".chart-spare .plinth"))[0])
+    (tab.bounding_box(css(".wall")), tab.bounding_boxes(css(".chart-left_over .plinth"))[0])
   stacked = tab.bounding_boxes(css(".team-inter .gold")).count(tile => {
     wall.y < tile.y < plinth.y and plinth.x < tile.x + tile.width / 2.0 < plinth.x + plinth.width
   })

@@ -1,8 +1,8 @@
 // Where each gold tile is drawn: in its lily's halo, on a beetle's back, in a chart, or on its way.
 import math { pi }
+import ../rules/account { visible_gold }
 import ../rules/game { Game }
 import ../rules/gold { Place, usual_halo }
-import ../rules/ledger { visible_gold }
 import ../rules/playhead { Playhead }
 import ../rules/pond { Team }
 import ./camera { Camera }

@@ -48,8 +48,8 @@ fn expect_tiles_with_owners(played: Game, now: Playhead, team: Team) {
     at = (tile.at - lens.shift) / lens.zoom
     place = visible_gold(played, team, now.beat).places[number]
     match place.pile {
-      :store if place.slot >= 60 => { expect 120.0 < (at - halo_center(team)).length() < 130.0 }
-      :store => { expect 80.0 < (at - halo_center(team)).length() < 120.0 }
+      :halo if place.slot >= 60 => { expect 120.0 < (at - halo_center(team)).length() < 130.0 }
+      :halo => { expect 80.0 < (at - halo_center(team)).length() < 120.0 }
       :belly(seat) => {
         pose = pose_at(played, now, team, seat) else panic("a guest is missing")
         expect (at - pose.at).length() < 7.0 * pose.scale

@@ -1,12 +1,12 @@
-import ../rules/ledger { Ledger }
+import ../rules/account { Account }
 
 // Says where all of the gold is, leaving out the places that have none.
-pub view Account(ledger: Ledger) {
+pub view AccountLine(account: Account) {
   parts = [
-    (ledger.stored, "in halos"),
-    (ledger.sealed, "with shut rivals"),
-    (ledger.eaten, "eaten"),
-    (ledger.charted, "charted"),
+    (account.in_halos, "in halos"),
+    (account.with_shut_rivals, "with shut rivals"),
+    (account.eaten, "eaten"),
+    (account.charted, "charted"),
   ]
   terms = parts.filter(part => part.0 > 0).map(part => "{part.0} {part.1}")
 

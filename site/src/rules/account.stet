@@ -16,54 +16,54 @@ pub fn visible_gold(game: Game, team: Team, beat: Beat) -> read Gold {
   game.lily(team, if is_shut_rival(game, team, beat) { :lock } else { beat }).gold
 }
 
-pub data Ledger { stored: Int = 0, sealed: Int = 0, eaten: Int = 0, charted: Int = 0 }
+pub data Account { in_halos: Int = 0, with_shut_rivals: Int = 0, eaten: Int = 0, charted: Int = 0 }
 
-spec fn total(ledger: Ledger) -> Int {
-  ledger.stored + ledger.sealed + ledger.eaten + ledger.charted
+spec fn total(account: Account) -> Int {
+  account.in_halos + account.with_shut_rivals + account.eaten + account.charted
 }
 
-spec data Share { stored: Int, sealed: Int, eaten: Int }
+spec data Share { in_halos: Int, with_shut_rivals: Int, eaten: Int }
 
 // What one team adds to the account. The rest of its tiles are charted.
 spec fn share(game: Game, team: Team, beat: Beat) -> Share {
   seen = visible_gold(game, team, beat)
-  sealed = if is_shut_rival(game, team, beat) { seen.count(:store) } else { 0 }
-  Share { stored: seen.count(:store) - sealed, sealed, eaten: seen.eaten() }
+  with_shut_rivals = if is_shut_rival(game, team, beat) { seen.count(:halo) } else { 0 }
+  Share { in_halos: seen.count(:halo) - with_shut_rivals, with_shut_rivals, eaten: seen.eaten() }
 }
 
-spec fn covers(ledger: Ledger, game: Game, teams: [Team], beat: Beat) -> Bool {
-  ledger.stored == teams.sum(team => share(game, team, beat).stored)
-    and ledger.sealed == teams.sum(team => share(game, team, beat).sealed)
-    and ledger.eaten == teams.sum(team => share(game, team, beat).eaten)
+spec fn covers(account: Account, game: Game, teams: [Team], beat: Beat) -> Bool {
+  account.in_halos == teams.sum(team => share(game, team, beat).in_halos)
+    and account.with_shut_rivals == teams.sum(team => share(game, team, beat).with_shut_rivals)
+    and account.eaten == teams.sum(team => share(game, team, beat).eaten)
 }
 
-pub fn ledger_at(game: Game, beat: Beat) -> Ledger {
+pub fn account_at(game: Game, beat: Beat) -> Account {
   claim total(result) == 300 + game.pick.roots.sum()
   claim covers(result, game, Team.all, beat)
 
-  var ledger = Ledger {}
+  var account = Account {}
   for done, team in Team.all {
-    invariant total(ledger) == 60 * done + game.pick.roots[..done].sum()
-    invariant covers(ledger, game, Team.all[..done], beat)
+    invariant total(account) == 60 * done + game.pick.roots[..done].sum()
+    invariant covers(account, game, Team.all[..done], beat)
 
     seen = visible_gold(game, team, beat)
 
     // The piles that are added up below have all of this lily's tiles between them.
     proof gold.every_tile_is_counted_once(seen)
     if is_shut_rival(game, team, beat) {
-      ledger.sealed += seen.count(:store)
+      account.with_shut_rivals += seen.count(:halo)
     } else {
-      ledger.stored += seen.count(:store)
+      account.in_halos += seen.count(:halo)
     }
 
-    ledger.eaten += seen.eaten()
-    ledger.charted += seen.count(:burned)
+    account.eaten += seen.eaten()
+    account.charted += seen.count(:burned)
       + seen.count(:shivered)
       + seen.count(:flown)
-      + seen.count(:spare)
+      + seen.count(:left_over)
   }
 
-  ledger
+  account
 }
 
 // The charts and the halos are drawn from these piles.
@@ -84,7 +84,7 @@ pub proof fn piles_keep_the_secret(one: Game, other: Game, team: Team, beat: Bea
 
 pub proof fn account_keeps_the_secret(one: Game, other: Game, beat: Beat) {
   require look_alike(one, other) and beat.is_before(:reopening)
-  claim ledger_at(one, beat) == ledger_at(other, beat)
+  claim account_at(one, beat) == account_at(other, beat)
 
   prove every team: Team { share(one, team, beat) == share(other, team, beat) } by {
     piles_keep_the_secret(one, other, team, beat)
@@ -92,12 +92,12 @@ pub proof fn account_keeps_the_secret(one: Game, other: Game, beat: Beat) {
 }
 
 pub proof fn all_is_charted_at_full_time(game: Game) {
-  spec account = ledger_at(game, :full_time)
+  spec account = account_at(game, :full_time)
   claim account.charted == 300 + game.pick.roots.sum()
-  claim account.stored == 0 and account.sealed == 0 and account.eaten == 0
+  claim account.in_halos == 0 and account.with_shut_rivals == 0 and account.eaten == 0
 
   prove every team: Team {
-    share(game, team, :full_time).eaten == 0 and share(game, team, :full_time).stored == 0
+    share(game, team, :full_time).eaten == 0 and share(game, team, :full_time).in_halos == 0
   } by {
     follows_timetable(game, team, :full_time)
   }

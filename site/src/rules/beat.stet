@@ -24,6 +24,8 @@ pub table Beat | hour: Int | minute: Int {
   full_time    | 44        | 30
 }
 
+pub const meals: List<Beat> = [:supper, :midnight, :small_hours, :dawn, :noon, :siesta]
+
 pub fn Beat.is_before(self, other: Beat) -> Bool { Int(self) < Int(other) }
 
 pub fn Beat.minutes(self) -> Int { @hour * 60 + @minute }

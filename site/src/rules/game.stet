@@ -1,6 +1,6 @@
 // A whole game is worked out at once, from the player's pick and with no luck in it. Scrolling only
 // chooses which moment to look at, so going back can't disturb anything.
-import ./beat { Beat }
+import ./beat { Beat, meals }
 import ./gold { Pile, Roots, max_roots, usual_halo }
 import ./lily { Event, Heat, Lily }
 import ./pond { Pond, Team }
@@ -197,14 +197,12 @@ fn play_beat(edit lily: Lily, beat: Beat, pond: Pond, counts: [Int]) {
 
 fn event_at(beat: Beat, pond: Pond, heat: Heat, counts: [Int]) -> Event {
   match beat {
-    :afternoon | :sunset => :rest
     :opening => :open
     :first_wave => :lure(counts[1] - counts[0])
     :second_wave => :lure(counts[2] - counts[1])
     :third_wave => :lure(counts[3] - counts[2])
     :rush => :lure(counts[4] - counts[3])
     :lock => :shut
-    :supper | :midnight | :small_hours | :dawn | :noon | :siesta => :feed
     :chill => :chill(pond.shiver_cost(heat))
     :pollen => :ripen
     :reopening => :reopen
@@ -213,5 +211,6 @@ fn event_at(beat: Beat, pond: Pond, heat: Heat, counts: [Int]) -> Event {
     :middle_leg => :fly(1, pond.leg_cost(1))
     :far_leg => :fly(2, pond.leg_cost(2))
     :full_time => :finish
+    else => if meals.has(beat) { :feed } else { :rest }
   }
 }

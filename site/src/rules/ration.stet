@@ -1,13 +1,13 @@
 // A lily's food for each guest, as far as the audience can know it.
-import ./beat { Beat }
+import ./beat { Beat, meals }
 import ./game { Game, catch_never_shrinks, follows_timetable, only_burns_at_dusk }
 import ./gold { every_tile_is_counted_once }
 import ./pond { Pond, Team }
 import ./rulebook { is_secret_at, look_alike }
 import ./secrets { is_catch_secret }
 
-const meals: List<Beat> = [:supper, :midnight, :small_hours, :dawn, :noon, :siesta]
-const middle_leg = 1
+// The near, middle and far flowers are numbered from 0.
+const middle_flower = 1
 
 // A figure is in tenths of a tile.
 pub type Ration = secret | no_guests | tenths(Int)
@@ -36,7 +36,7 @@ pub fn ration_at(game: Game, team: Team, beat: Beat) -> Ration {
 }
 
 pub fn Ration.is_short(self, pond: Pond) -> Bool {
-  self is :tenths(tenths) and tenths < 10 * pond.fare(middle_leg)
+  self is :tenths(tenths) and tenths < 10 * pond.fare(middle_flower)
 }
 
 // Rounding down never makes a ration short, and neither a dash nor a secret is marked.
